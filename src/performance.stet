@@ -1,0 +1,61 @@
+// One attempt at an act: the touches so far, and what they mean for each plate.
+import ./act { Period, Plate }
+
+pub type Performance { pub readonly periods: List<Period>, pub readonly touches: List<Plate> = [] }
+
+pub fn Performance.new(take periods: List<Period>) -> Performance { Performance { periods } }
+
+// Returns within how many beats the plate needs its next touch. At 1 it needs the very next one.
+pub fn Performance.time_left(self, plate: Plate) -> Int {
+  require plate < @periods.size
+  claim result <= @periods[plate]
+  claim (result <= 0) == is_neglected(@touches, plate, @periods[plate])
+
+  last_touch = @touches.find_last_where(touched => touched == plate) else -1
+  @periods[plate] - (@touches.size - 1 - last_touch)
+}
+
+// Whether a whole period has just gone by with no touch for the plate.
+spec fn is_neglected(touches: [Plate], plate: Int, period: Int) -> Bool {
+  period <= touches.size
+    and every beat in touches.size - period..touches.size { touches[beat] != plate }
+}
+
+pub fn Performance.has_crashed(self) -> Bool {
+  claim result == any plate, period in @periods { is_neglected(@touches, plate, period) }
+
+  for plate in 0..@periods.size {
+    if @time_left(plate) <= 0 { return true }
+  }
+
+  false
+}
+
+// Spends a beat on the plate. After a crash it does nothing, so a fallen plate stays down.
+pub fn Performance.touch(edit self, plate: Plate) {
+  require plate < @periods.size
+  claim @periods == old @periods
+  claim @touches == if (old self).has_crashed() { old @touches } else { old @touches + [plate] }
+
+  if not @has_crashed() { @touches.push(plate) }
+}
+
+// Returns the performance as it was after this many beats.
+pub fn Performance.after(self, beats: Size) -> Performance {
+  require beats <= @touches.size
+
+  Performance { periods: @periods, touches: @touches[..beats] }
+}
+
+// If the latest touches could be repeated forever, returns the fewest that could.
+pub fn Performance.closing_routine(self) -> List<Plate>? {
+  claim if result is some(routine) { act.lasts_forever(@periods, routine) }
+  claim (result is none)
+    == every start in 0..@touches.size { not act.lasts_forever(@periods, @touches[start..]) }
+
+  for start in reverse 0..@touches.size {
+    if act.is_endless(@periods, @touches[start..]) { return copy @touches[start..] }
+  }
+
+  none
+}
