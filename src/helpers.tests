@@ -1,0 +1,18 @@
+// Builds acts and positions for the other tests.
+import ./act { Period }
+import ./layout { Timer }
+
+// The timers at the start of an act.
+pub fn fresh(periods: [Period]) -> List<Timer> {
+  periods.map(period => Timer { period, time_left: period })
+}
+
+// Turns generated bytes into sorted timers, with periods from 2 to `longest`.
+pub fn timers_from(seeds: [(u8, u8)], longest: Int) -> List<Timer> {
+  timers = seeds.map(((a, b)) => {
+    period = 2 + a % (longest - 1)
+    Timer { period, time_left: period - b % period }
+  })
+
+  timers.sorted_by(timer => (timer.period, timer.time_left))
+}
