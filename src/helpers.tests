@@ -16,3 +16,15 @@ pub fn timers_from(seeds: [(u8, u8)], longest: Int) -> List<Timer> {
 
   timers.sorted_by(timer => (timer.period, timer.time_left))
 }
+
+// Every sorted act of this many plates whose periods are at most `longest`.
+pub fn all_acts(plates: Size, longest: Int) -> List<List<Period>> {
+  if plates == 0 { return [[]] }
+
+  var acts = List<List<Period>>()
+  for shorter in all_acts(plates - 1, longest) {
+    for period in (shorter.last() else 1)..=longest { acts.push(shorter + [period]) }
+  }
+
+  acts
+}
