@@ -1,0 +1,53 @@
+// Puts plates, routines and verdicts into words.
+import ./act { Period, Plate, plate_name }
+import ./solver { Answer, Cause, Limit }
+
+pub fn names(plates: [Plate]) -> Text { plates.map(plate => plate_name(plate)).join(" ") }
+
+// Names the plates for a sentence, as in "A, B and C".
+pub fn listed(plates: [Plate]) -> Text {
+  require plates.size > 0
+
+  last = plate_name(plates[plates.size - 1])
+  others = plates[..plates.size - 1].map(plate => plate_name(plate))
+  if others.is_empty() { last } else { "{others.join(", ")} and {last}" }
+}
+
+// The share of all beats that the plates need. It's only for show, so a float will do.
+pub fn load(periods: [Period]) -> Text {
+  "{(100.0 * periods.sum(period => 1.0 / F64(period))).to_fixed(1)}%"
+}
+
+pub fn routine(touches: [Plate]) -> Text {
+  "{touches.size.with_noun("beat", "beats")}: {names(touches)}"
+}
+
+pub fn cause(why: Cause) -> Text {
+  match why {
+    :overloaded => "The plates need more than one touch a beat."
+    :exhausted(plates) => "Every way of keeping up {listed(plates)} ends in a crash."
+  }
+}
+
+pub fn limit(reached: Limit) -> Text {
+  match reached {
+    :memory => "The search reached its memory limit, which --memory raises."
+    :word_size => "The plates' times don't fit in one word, and no shortcut settles it."
+  }
+}
+
+// What `plates solve` prints.
+pub fn report(periods: [Period], answer: Answer) -> Text {
+  plates = List.filled_by(periods.size, plate => "{plate_name(plate)}={periods[plate]}")
+  verdict = match answer.verdict {
+    :endless(plan) => "Endless. Repeat {routine(plan.routine)}"
+    :doomed(why) => "Doomed. {cause(why)}"
+    :undecided(reached) => "Undecided. {limit(reached)}"
+  }
+
+  """
+    Plates: {plates.join(" ")} (load {load(periods)})
+    {verdict}
+    States searched: {answer.states.with_commas()}
+    """
+}
