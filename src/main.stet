@@ -7,7 +7,7 @@ import ./wording
 
 // The Plate Spinning Act: one hand, one touch a beat, and every plate has its own period.
 data Options {
-  memory: Mebibytes = 1024,  // the solver's memory limit, in MiB
+  memory: Mebibytes = 512,  // the solver's memory limit, in MiB
   command: Command,
 }
 

@@ -5,6 +5,10 @@ import ./layout { Timer }
 import ./performance { Performance }
 import ./search { Plan }
 
+// Long periods are first tried at 8 bits, or at as many as fit. Few acts need a plate to wait
+// longer.
+const capped_width = 8
+
 pub type Verdict = endless(Plan) | doomed(Cause) | undecided(Limit)
 
 pub type Cause =
@@ -52,9 +56,57 @@ type Solver { max_bytes: Size, states: Int = 0 }
 
 fn Solver.decide(edit self, timers: [Timer]) -> Verdict {
   if is_overloaded(timers) { return :doomed(:overloaded) }
+  if along_the_row(timers) is some(plan) { return :endless(plan) }
+  if @search_fewer_plates(timers) is some(culprits) { return :doomed(:exhausted(culprits)) }
+  if @search_shorter_periods(timers) is some(plan) { return :endless(plan) }
   if not layout.fits(timers) { return :undecided(:word_size) }
 
   @search(timers, by_period(timers))
+}
+
+// An easy act only needs each plate to be touched in turn, however many there are.
+fn along_the_row(timers: [Timer]) -> Plan? {
+  routine = all_plates(timers).sorted_by(plate => timers[plate].time_left)
+  for beat, plate in routine {
+    if timers[plate].period < timers.size or timers[plate].time_left <= beat { return none }
+  }
+
+  Plan { opening: [], routine }
+}
+
+// Removing plates never makes an act harder. So if the fastest few are doomed, the act is too, and
+// the slow ones' times needn't multiply the states. Returns those few.
+fn Solver.search_fewer_plates(edit self, timers: [Timer]) -> List<Plate>? {
+  plates = by_period(timers)
+  for count in 2..plates.size {
+    if not layout.fits(plates[..count].map(plate => timers[plate])) { break }
+    match @search(timers, plates[..count]) {
+      :doomed(_) => return plates[..count].sorted()
+      :undecided(_) => break
+      :endless(_) => {}
+    }
+  }
+
+  none
+}
+
+// Shortening a period never makes an act easier. So a plan for the act with its periods capped
+// suits the real one, and its states are fewer and narrower. Finding none here shows nothing.
+fn Solver.search_shorter_periods(edit self, timers: [Timer]) -> Plan? {
+  for width in reverse 1..=capped_width {
+    cap = (1 << width) - 1
+    capped = timers.map(timer => Timer {
+      period: min(timer.period, cap),
+      time_left: min(timer.time_left, cap),
+    })
+
+    if not layout.fits(capped) { continue }
+    if capped == timers or is_overloaded(capped) { return none }
+    :endless(plan) = @search(capped, by_period(capped)) else return none
+    return plan
+  }
+
+  none
 }
 
 // Whether the sum of 1 / period is above 1. Each share is rounded down, so true is always right,
@@ -70,10 +122,11 @@ fn is_overloaded(timers: [Timer]) -> Bool {
   false
 }
 
+fn all_plates(timers: [Timer]) -> List<Plate> { List.filled_by(timers.size, plate => plate) }
+
 // Returns the plates in the order that the search needs.
 fn by_period(timers: [Timer]) -> List<Plate> {
-  plates: List<Plate> = List.filled_by(timers.size, plate => plate)
-  plates.sorted_by(plate => (timers[plate].period, timers[plate].time_left))
+  all_plates(timers).sorted_by(plate => (timers[plate].period, timers[plate].time_left))
 }
 
 // Searches as if these were the only plates. They have to be in `by_period`'s order.

@@ -55,6 +55,31 @@ test "it's undecided at its memory limit, and decided with more" {
   expect solve(performance, plenty).verdict == :doomed(:exhausted([0, 1, 2]))
 }
 
+test "an easy act of any size is played along the row" {
+  expect verdict_on(List.filled(100, 100))
+    == :endless(Plan { opening: [], routine: List.filled_by(100, plate => plate) })
+}
+
+test "a few plates can doom an act that's too wide to search" {
+  expect verdict_on(List.filled(9, 1_000_000) + [3, 12, 2]) == :doomed(:exhausted([9, 10, 11]))
+}
+
+test "capped periods can save an act that's too wide to search" {
+  expect verdict_on([2, 4] + List.filled(9, Int.max_value())) is :endless(_)
+}
+
+test "an act isn't doomed just because it is with its periods capped" {
+  // The word only has room for a cap of 31, and the slow plates need 40.
+  expect verdict_on([2, 4] + List.filled(10, 40)) == :undecided(:word_size)
+
+  // The cap is 255, and the slowest plates need 256.
+  expect verdict_on([2, 4, 8, 16, 32, 64, 128, 256, 256]) is :endless(_)
+}
+
+test "a very slow plate doesn't change the plain search's verdict" (seeds: [u8; 3]) {
+  check_against_plain_search(Performance.new(seeds.map(seed => 2 + seed % 6) + [300]), plenty)
+}
+
 test "the check of an opening refuses one that drops a plate" {
   timers = [Timer { period: 2, time_left: 2 }, Timer { period: 4, time_left: 1 }]
   expect reaches_routine(timers, Plan { opening: [1], routine: [0, 1] })
