@@ -1,6 +1,7 @@
 // Builds acts and positions for the other tests.
-import ./act { Period }
+import ./act { Period, Plate }
 import ./layout { Timer }
+import ./performance { Performance }
 
 // The timers at the start of an act.
 pub fn fresh(periods: [Period]) -> List<Timer> {
@@ -27,4 +28,10 @@ pub fn all_acts(plates: Size, longest: Int) -> List<List<Period>> {
   }
 
   acts
+}
+
+pub fn performed(periods: [Period], touches: [Plate]) -> Performance {
+  var performance = Performance.new(periods)
+  for plate in touches { performance.touch(plate) }
+  performance
 }

@@ -1,8 +1,4 @@
-fn performed(periods: [Period], touches: [Plate]) -> Performance {
-  var performance = Performance.new(periods)
-  for plate in touches { performance.touch(plate) }
-  performance
-}
+import ./helpers { performed }
 
 test "a touch gives a plate its whole period again, and costs the others a beat" {
   performance = performed([2, 4, 5], [1, 0])

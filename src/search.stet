@@ -9,6 +9,8 @@ import ./state_table { StateTable }
 // Play the opening once, and then the routine forever.
 pub data Plan { opening: List<Plate>, routine: List<Plate> }
 
+pub fn Plan.first_touch(self) -> Plate { @opening.first() else @routine[0] }
+
 pub type Outcome = found(Plan) | exhausted | out_of_memory
 
 pub data Search { outcome: Outcome, states: Size }
