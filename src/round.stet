@@ -1,0 +1,83 @@
+// The game's rules for one act. The player wins by playing a lap of an endless routine, or by
+// rightly calling the act doomed.
+import ./act { Period, Plate }
+import ./performance { Performance }
+import ./review { Review }
+import ./solver { Cause, Limit }
+
+pub type Action = touch(Plate) | undo | restart | hint | call_doomed | ask
+
+pub type Win = routine(List<Plate>) | called_doomed(Cause)
+
+// The answer to the latest action.
+pub type Remark = hint(Plate) | no_way_on | wrong_call | undecided(Limit) | reviewed(Review)
+
+pub type Round {
+  pub readonly performance: Performance,
+  pub readonly win: Win? = none,
+  pub readonly remark: Remark? = none,
+  pub readonly was_helped: Bool = false,
+  // The rest of the plan that the last hint came from. Keeping to one plan is what makes the hints
+  // close a routine, where a new plan on each beat might only stay alive.
+  hinted: List<Plate> = [],
+}
+  claim if @win is some(:routine(touches)) { act.lasts_forever(@performance.periods, touches) }
+
+pub fn Round.new(take periods: List<Period>) -> Round {
+  Round { performance: Performance.new(periods) }
+}
+
+pub fn Round.apply(edit self, action: Action, max_bytes: Size) {
+  @remark = none
+  match action {
+    :touch(plate) => @touch(plate)
+    :undo => if @performance.touches.size > 0 { @go_back_to(@performance.touches.size - 1) }
+    :restart => @go_back_to(0)
+    :hint => @hint(max_bytes)
+    :call_doomed => @call_doomed(max_bytes)
+    :ask => {
+      @remark = :reviewed(review.of(@performance, max_bytes))
+      if @win is none { @was_helped = true }
+    }
+  }
+}
+
+fn Round.touch(edit self, plate: Plate) {
+  if @win is not none or @performance.has_crashed() { return }
+
+  @performance.touch(plate)
+  if @hinted.first() == plate { _ = @hinted.remove(0) } else { @hinted.clear() }
+  if @performance.closing_routine() is some(touches) { @win = :routine(touches) }
+}
+
+fn Round.go_back_to(edit self, beats: Size) {
+  @win = none
+  @performance = @performance.after(beats)
+  @hinted.clear()
+}
+
+fn Round.hint(edit self, max_bytes: Size) {
+  if @win is not none or @performance.has_crashed() { return }
+
+  @was_helped = true
+  if @hinted.is_empty() {
+    match solver.solve(@performance, max_bytes).verdict {
+      :endless(plan) => @hinted = plan.opening + plan.routine
+      :doomed(_) => @remark = :no_way_on
+      :undecided(limit) => @remark = :undecided(limit)
+    }
+  }
+
+  if @hinted.first() is some(plate) { @remark = :hint(plate) }
+}
+
+// The call is about the act, and not about the position that the player has got it into.
+fn Round.call_doomed(edit self, max_bytes: Size) {
+  if @win is not none { return }
+
+  match solver.solve(@performance.after(0), max_bytes).verdict {
+    :doomed(cause) => @win = :called_doomed(cause)
+    :endless(_) => (@remark, @was_helped) = (:wrong_call, true)
+    :undecided(limit) => @remark = :undecided(limit)
+  }
+}

@@ -1,0 +1,77 @@
+import ./helpers { all_acts }
+import ./plain
+
+const plenty = 1 << 28
+
+fn played(periods: [Period], actions: [Action]) -> Round {
+  var round = Round.new(periods)
+  for action in actions { round.apply(action, plenty) }
+  round
+}
+
+fn touching(plates: [Plate]) -> List<Action> { plates.map(plate => Action.touch(plate)) }
+
+fn Round.follow_hints(edit self) {
+  for _ in 0..1000 {
+    @apply(:hint, plenty)
+    some(:hint(plate)) = @remark else return
+    @apply(:touch(plate), plenty)
+    expect not @performance.has_crashed()
+  }
+}
+
+test "a lap of a routine wins, and later touches are ignored" {
+  round = played([2, 4, 4], touching([0, 1, 0, 2, 2, 2]))
+  expect round.win == :routine([0, 1, 0, 2]) and not round.was_helped
+  expect round.performance.touches.size == 4
+}
+
+test "undo takes back a win or a crash, and restart takes back everything" {
+  expect played([2, 2], touching([0, 1]) + [:undo]) == played([2, 2], touching([0]))
+  expect played([2, 2], touching([0, 0]) + [:undo]) == played([2, 2], touching([0]))
+  expect played([2, 2], touching([0, 0]) + [:restart, :undo]) == Round.new([2, 2])
+}
+
+test "crashing an act doesn't make it doomed" {
+  round = played([2, 4, 4], touching([1, 1]) + [:call_doomed])
+  expect round.win is none and round.remark == :wrong_call and round.was_helped
+}
+
+test "a call that the solver can't decide doesn't win" {
+  var round = Round.new([2, 3, 5000])
+  round.apply(:call_doomed, 10_000)
+  expect round.win is none and round.remark == :undecided(:memory)
+}
+
+test "help is remembered after a restart, but asking after a win isn't help" {
+  expect played([2, 2], [:hint, :restart]).was_helped
+  expect played([2, 2], [:ask, :restart]).was_helped
+  expect not played([2, 2], touching([0, 1]) + [:ask]).was_helped
+}
+
+test "every small act is won either by the hints or by calling it doomed" {
+  for periods in all_acts(each(1, 2, 3, 4), 10) {
+    lasts = plain.can_last(periods.map(period => Int(period)), periods.map(period => Int(period)))
+    expect (played(periods, [:call_doomed]).win is not none) == not lasts
+
+    var round = Round.new(periods)
+    round.follow_hints()
+    expect (round.win is not none) == lasts
+  }
+}
+
+type Move = touch(u8) | undo | hint
+
+test "after any play, the hints win if anything can" (seeds: [u8; 4], moves: List<Move>) {
+  periods: List<Period> = seeds.map(seed => 3 + seed % 10)
+  var round = played(periods, moves.map(move => match move {
+    :touch(plate) => Action.touch(plate % 4)
+    :undo => Action.undo
+    :hint => Action.hint
+  }))
+
+  times = List.filled_by(4, plate => round.performance.time_left(plate))
+  lasts = not times.has(0) and plain.can_last(periods.map(period => Int(period)), times)
+  round.follow_hints()
+  expect (round.win is not none) == lasts
+}
