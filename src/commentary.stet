@@ -1,0 +1,78 @@
+// What the game says to the player about the round.
+import ./act { Plate, plate_name }
+import ./performance { Performance }
+import ./review { Attempt, Review }
+import ./round { Remark, Round, Win }
+import ./wording
+
+// A longer routine wouldn't fit under the chart.
+const longest_shown = 60
+
+pub fn on(current: Round) -> Text {
+  if current.remark is some(remark) { return on_remark(remark) }
+  if current.win is some(win) { return on_win(win) }
+  on_position(current.performance)
+}
+
+fn on_position(performance: Performance) -> Text {
+  fallen = with_time_left(performance, 0)
+  if not fallen.is_empty() {
+    return "Crash! You dropped {wording.listed(fallen)}. Press s to ask whether the act could have lasted, u to undo or r to restart."
+  }
+
+  if performance.touches.is_empty() {
+    return "Type a plate's letter to touch it. Each touch takes a beat, and each plate needs one within its period. Play one lap of a routine that could repeat forever or, if you think there's none, press x."
+  }
+
+  due = with_time_left(performance, 1)
+  match due.size {
+    0 => ""
+    1 => "{wording.listed(due)} is about to fall!"
+    else => "{wording.listed(due)} are about to fall, and you have only one hand."
+  }
+}
+
+fn with_time_left(performance: Performance, beats: Int) -> List<Plate> {
+  plates: List<Plate> = List.filled_by(performance.periods.size, plate => plate)
+  plates.filter(plate => performance.time_left(plate) == beats)
+}
+
+fn on_win(win: Win) -> Text {
+  match win {
+    :routine(touches) => "Bravo! You could go on forever by repeating {routine(touches)}"
+    :called_doomed(cause) => "Well called! The act is doomed. {wording.cause(cause)}"
+  }
+}
+
+fn on_remark(remark: Remark) -> Text {
+  match remark {
+    :hint(plate) => "Try {plate_name(plate)}."
+    :no_way_on => "From here a crash is certain. Press s to see why."
+    :wrong_call => "Not so: this act can last forever. Keep looking!"
+    :undecided(limit) => "Undecided. {wording.limit(limit)}"
+    :reviewed(review) => on_review(review)
+  }
+}
+
+fn on_review(review: Review) -> Text {
+  verdict = match review.verdict {
+    :endless(plan) => "The act can last forever, by repeating {routine(plan.routine)}"
+    :doomed(cause) => "The act was doomed from the start. {wording.cause(cause)}"
+    :undecided(limit) => "Undecided. {wording.limit(limit)}"
+  }
+
+  if review.attempt is some(attempt) { "{on_attempt(attempt)}\n{verdict}" } else { verdict }
+}
+
+fn on_attempt(attempt: Attempt) -> Text {
+  match attempt {
+    :still_alive => "You haven't gone wrong so far."
+    :slipped(slip) => "You lost it on beat {slip.beat} by touching {plate_name(slip.touched)}, where {plate_name(slip.better)} would have done."
+    :unknown => "The solver couldn't decide whether your own touches went wrong."
+  }
+}
+
+fn routine(touches: [Plate]) -> Text {
+  if touches.size <= longest_shown { return wording.routine(touches) }
+  "{touches.size.with_commas()} beats, too many to show here. `plates solve` prints a whole routine."
+}
