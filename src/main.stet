@@ -1,25 +1,79 @@
-// plates solve PERIOD...
+// plates [play [--level N | PERIODS...]]
+// plates solve PERIODS...
 import cli
+import io
+import screen_io { ScreenIo }
+import terminal
+import extra/term_ui as ui
 import ./act { Period }
+import ./game { Game, Level }
 import ./performance { Performance }
 import ./solver
+import ./view { App }
 import ./wording
 
 // The Plate Spinning Act: one hand, one touch a beat, and every plate has its own period.
 data Options {
   memory: Mebibytes = 512,  // the solver's memory limit, in MiB
-  command: Command,
+  command: Command?,
 }
 
 type Command =
-  | solve(periods: Periods)  // find an endless routine, or show that there's none
+  | play(periods: List<Period>, Play)  // play the levels (the default), or an act of your own
+  | solve(periods: Periods)            // find an endless routine, or show that there's none
 
+data Play {
+  level: LevelNumber?,  // the level to start at
+}
+
+type LevelNumber = Int where 1 <= it <= game.level_count
 type Periods = List<Period> where it.size > 0
 
 // The upper bound is the most that can be counted in bytes.
 type Mebibytes = Int where 1 <= it < 1 << 36
 
 Options is cli.Cli { memory as "--memory MIB", command as "COMMAND" }
+Play is cli.Cli { level as "--level N" }
+
+// How long the program has to finish after a signal such as SIGTERM.
+const time_to_stop = 5s
+
+fn play(periods: [Period], level: LevelNumber?, max_bytes: Size) -> u8 {
+  if periods.size > view.max_plates {
+    return cli.report(cli.invalid("plates", "there are only keys for {view.max_plates} plates"))
+  }
+
+  if level is not none and not periods.is_empty() {
+    return cli.report(cli.invalid("plates", "give either --level or periods"))
+  }
+
+  levels: List<Level> = if periods.is_empty() {
+    game.levels
+  } else {
+    [Level { title: "Your Own Act", periods }]
+  }
+
+  var app = App.new(Game.new(levels, (level else 1) - 1, max_bytes))
+  ending = run_on_screen(edit app) catch e {
+    return io.report(1, "plates: can't use the terminal: {e}")
+  }
+
+  match ending {
+    :quit => 0
+    :interrupted => 130  // as a shell reports Ctrl-C
+  }
+}
+
+fn run_on_screen(edit app: App) -> ui.Ending {
+  (ending, received) = terminal.full_screen(time_to_stop, screen => with ScreenIo = screen.io() {
+    ui.run(edit app, (edit draft, edit provider) => with ui.View = edit provider {
+      view.show(edit draft)
+    })
+  })
+
+  if received is some(signal) { Signals.exit_with_signal(signal) }
+  ending
+}
 
 // Either answer is a success. The code for no answer is 3, since 2 is for a bad command line.
 fn solve(periods: [Period], max_bytes: Size) -> u8 {
@@ -32,6 +86,8 @@ fn main() -> u8 {
   options = cli.read<Options>("plates") catch e { return cli.report(e) }
   max_bytes = options.memory << 20
   match options.command {
-    :solve(periods) => solve(periods, max_bytes)
+    none => play([], none, max_bytes)
+    some(:play(periods, choices)) => play(periods, choices.level, max_bytes)
+    some(:solve(periods)) => solve(periods, max_bytes)
   }
 }

@@ -1,5 +1,6 @@
 // These tests run the real main on a simulated machine.
-import server/scenarios { CommandResult, run_command }
+import extra/tui
+import server/scenarios { CommandResult, HostProcess, becomes_true, run_command, start_command }
 
 fn with_tool(scene: fn()) { scenarios.run(main, autostart: false, scene) }
 
@@ -39,5 +40,51 @@ test "an act needs plates, with whole periods of at least 1" with scenarios {
       refused = run_command("solve {periods}")
       expect refused.exit_code == 2 and refused.stdout == "" and refused.stderr != ""
     }
+  })
+}
+
+fn screen(player: HostProcess) -> Text {
+  var pane = tui.Pane.new(80, 24, 0)
+  _ = pane.push(player.terminal_output().bytes)
+  pane.frame(0).text()
+}
+
+// Types the keys, and waits for the screen to show the text.
+fn press(player: HostProcess, keys: Str, expected: Str) {
+  player.type_text(keys)
+  expect becomes_true(1s, () => screen(player).contains(expected))
+}
+
+test "a player crashes, asks why, wins and moves on" with scenarios {
+  with_tool(() => {
+    player = start_command("", has_terminal: true)
+    press(player, "", "1. First Rehearsal")
+    press(player, "bacc", "Crash! You dropped A.")
+    press(player, "s", "You lost it on beat 4")
+    press(player, "u?", "Try A.")
+    press(player, "a", "Bravo!")
+    press(player, "", "Enter next")
+    press(player, "\r\x1b[C", "3. Room to Spare")
+    press(player, "x", "☆·★")
+    player.type_text("q")
+    expect player.wait_for_exit(1s) == 0
+  })
+}
+
+test "a player can choose a level or bring an act" with scenarios {
+  with_tool(() => {
+    press(start_command("play --level 13", has_terminal: true), "", "13. Grand Finale")
+    press(start_command("play 3 3 9", has_terminal: true), "abc", "3 beats: A B C")
+  })
+}
+
+test "play refuses what it can't play" with scenarios {
+  with_tool(() => {
+    for arguments in ["--level 0", "--level 14", "--level 2 3 3", "0", "20 ".repeat(17)] {
+      expect run_command("play {arguments}").exit_code == 2
+    }
+
+    refused = run_command("play")
+    expect refused.exit_code == 1 and refused.stderr.contains("can't use the terminal")
   })
 }

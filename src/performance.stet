@@ -44,7 +44,7 @@ pub fn Performance.touch(edit self, plate: Plate) {
 pub fn Performance.after(self, beats: Size) -> Performance {
   require beats <= @touches.size
 
-  Performance { periods: @periods, touches: @touches[..beats] }
+  Performance { periods: copy @periods, touches: @touches[..beats] }
 }
 
 // If the latest touches could be repeated forever, returns the fewest that could.

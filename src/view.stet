@@ -1,0 +1,138 @@
+// What the screen shows, and what each key does.
+import extra/term_ui as ui
+import extra/tui { Run, Style }
+import ./commentary
+import ./game { Game, Star }
+import ./round { Action }
+import ./stage { Row }
+import ./wording
+
+// The keys a to p touch plates, and the commands use later letters.
+pub const max_plates = 16
+
+const frame_time = 120ms
+
+// The title, the chart's heading, the commentary, the keys and the gaps between them.
+const other_rows = 11
+
+pub type App {
+  game: Game,
+  tick: Size = 0,
+  // An action that waits for one frame, so that the screen can say that the solver is at work.
+  pending: Action? = none,
+}
+
+pub fn App.new(take game: Game) -> App { App { game } }
+
+// This runs again after every key or timer, so the state only changes inside a handler.
+pub fn show(edit app: App) {
+  ui.with_size((columns, rows) => draw(app, columns, rows))
+  if ui.every("spin", frame_time) { app.tick += 1 }
+  if app.pending is not none and ui.after("think", 20ms) { app.finish_pending() }
+  ui.on_event(event => {
+    :key(key, :plain) = event else return false
+    if key is :char('q' | 'Q') { ui.quit() } else { app.press(key) }
+    true
+  })
+}
+
+fn App.press(edit self, key: tui.Key) {
+  @finish_pending()
+  match key {
+    :char(typed) => @type_letter(typed.lower_ascii())
+    :backspace => @game.apply(:undo)
+    :left => @game.move_by(-1)
+    :right => @game.move_by(1)
+    :enter => if @game.round().win is not none { @game.move_by(1) }
+    else => {}
+  }
+}
+
+fn App.type_letter(edit self, typed: Char) {
+  match typed {
+    'a'..='p' => {
+      plate = Int(typed) - 'a'
+      if plate < @game.round().performance.periods.size { @game.apply(:touch(plate)) }
+    }
+    'u' => @game.apply(:undo)
+    'r' => @game.apply(:restart)
+    '?' => @pending = :hint
+    'x' => @pending = :call_doomed
+    's' => @pending = :ask
+    else => {}
+  }
+}
+
+fn App.finish_pending(edit self) {
+  if @pending.take() is some(action) { @game.apply(action) }
+}
+
+fn draw(app: App, columns: Size, rows: Size) {
+  current = app.game.round()
+  plates = current.performance.periods.size
+  put_rows([title(app.game), []])
+
+  // The chart has all that a player needs, so a small screen goes without the poles.
+  if rows >= other_rows + plates + stage.stage_height and columns >= plates * stage.narrowest_pole {
+    put_rows(stage.plates_on_poles(current.performance, app.tick, columns) + [[]])
+  }
+
+  lit_beats = if current.win is some(:routine(touches)) { touches.size } else { 0 }
+  put_rows(stage.chart(current.performance, lit_beats, min(columns, 80)) + [[]])
+
+  words = if app.pending is none { commentary.on(current) } else { "Thinking…" }
+  ui.styled_text([Run { text: words, style: Style { bold: current.win is not none } }])
+  ui.spacer()
+  ui.styled_text(keys(app.game))
+}
+
+fn put_rows(rows: [Row]) {
+  for row in rows {
+    ui.styled_text(if row.is_empty() { [Run { text: " " }] } else { row }, wraps: false)
+  }
+}
+
+table star_picture(star: Star) -> Str {
+  :not_won => "·"
+  :helped  => "☆"
+  :unaided => "★"
+}
+
+fn title(sitting: Game) -> Row {
+  level = sitting.levels[sitting.at]
+  number = if sitting.levels.size > 1 { "{sitting.at + 1}. " } else { "" }
+  [
+    Run { text: " {number}{level.title} ", style: Style { reverse: true, bold: true } },
+    Run {
+      text: "  load {wording.load(level.periods)}  beat {sitting.round().performance.touches.size}  ",
+    },
+    Run {
+      text: sitting.stars.map(star => star_picture(star)).join(""),
+      style: Style { color: :yellow },
+    },
+  ]
+}
+
+fn keys(sitting: Game) -> Row {
+  var help: List<(Str, Str)> = [
+    ("?", "hint"),
+    ("u", "undo"),
+    ("r", "restart"),
+    ("x", "it's doomed"),
+    ("s", "ask solver"),
+  ]
+  if sitting.levels.size > 1 {
+    help.push(("←→", "level"))
+    if sitting.round().win is not none { help[0] = ("Enter", "next") }  // A winner needs no hint.
+  }
+
+  help.push(("q", "quit"))
+
+  var runs = Row()
+  for (key, meaning) in help {
+    runs.push(Run { text: key, style: Style { bold: true } })
+    runs.push(Run { text: " {meaning}  ", style: Style { dim: true } })
+  }
+
+  runs
+}
