@@ -33,8 +33,6 @@ pub fn is_endless(periods: [Period], routine: [Plate]) -> Bool {
   claim result == lasts_forever(periods, routine)
 
   for plate, period in periods {
-    invariant every earlier in 0..plate { never_drops(routine, earlier, periods[earlier]) }
-
     if not keeps_up(routine, plate, period) { return false }
   }
 
@@ -45,15 +43,11 @@ pub fn is_endless(periods: [Period], routine: [Plate]) -> Bool {
 fn keeps_up(routine: [Plate], plate: Plate, period: Period) -> Bool {
   claim result == never_drops(routine, plate, period)
 
-  if not routine.has(plate) {
-    prove not is_touched(routine, plate, 0, period)
-    return false
-  }
+  if not routine.has(plate) { return false }
 
   var last_touch = -1
   for beat in 0..2 * routine.size {
     invariant -1 <= last_touch < beat and beat - last_touch <= period
-    invariant last_touch == -1 or routine[last_touch % routine.size] == plate
     invariant every later in last_touch + 1..beat { routine[later % routine.size] != plate }
     invariant every start in 0..last_touch + 1 { is_touched(routine, plate, start, period) }
 
@@ -67,6 +61,8 @@ fn keeps_up(routine: [Plate], plate: Plate, period: Period) -> Bool {
 
   spec touch = routine.find(plate) else 0
   prove routine[(touch + routine.size) % routine.size] == plate
+
+  // The second lap has a touch too, so every period that starts in the first lap is covered.
   prove last_touch >= routine.size
   prove every start: Int {
     if start >= 0 { is_touched(routine, plate, start, period) }
@@ -86,7 +82,6 @@ proof fn laps_are_alike(routine: [Plate], plate: Int, start: Int, beats: Int) {
 
   if routine.size > 0 and start >= routine.size {
     laps_are_alike(routine, plate, start - routine.size, beats)
-    prove (start - routine.size) % routine.size == start % routine.size
     prove every beat in start - routine.size..start - routine.size + beats {
       routine[(beat + routine.size) % routine.size] == routine[beat % routine.size]
     }
