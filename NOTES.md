@@ -12,4 +12,14 @@
 3. The solver stays within its memory limit, and if it gets there it says "undecided" and doesn't guess.
 4. A plate falls when I've left it longer than its period, and never sooner or later.
 5. I only win with a routine that really is endless, or by calling an act doomed that really is.
-6. Following the hints never drops a plate, and ends in a win.
+6. While my act can still be saved, following the hints never drops a plate, and ends in a win.
+
+## Other rules
+- A beat passes only when a plate is touched. There's no clock, and no way to skip a beat.
+- A call of doom is about the act from its start, so crashing an act doesn't make the call right.
+- A hint, asking the solver before a win, and a wrong call all count as help, even after a restart.
+- Each level keeps its touches and its best star until the program ends. Nothing is saved.
+- A routine is shortened where that's easy, but needn't be the shortest. The game only spells out
+  one of up to 60 beats, while `solve` prints any.
+- "States searched" adds up the states stored by all the searches for one act, shortcuts included.
+- Playing needs a terminal, and exits with 1 without one. Ctrl-C exits with 130.
