@@ -4,13 +4,11 @@ import ./act { Period, Plate }
 import ./layout { Timer }
 import ./performance { Performance }
 import ./search { Plan }
+import ./shortening
 
 // Long periods are first tried at 8 bits, or at as many as fit. Few acts need a plate to wait
 // longer.
 const capped_width = 8
-
-// Shortening a routine takes cubic time, so it only tries starts and lengths below this.
-const shortening_reach = 200
 
 pub type Verdict = endless(Plan) | doomed(Cause) | undecided(Limit)
 
@@ -46,26 +44,12 @@ pub fn solve(performance: Performance, max_bytes: Size) -> Answer {
 
 // The search's first cycle often wanders, and some stretch of it is a routine by itself.
 fn shorten(periods: [Period], timers: [Timer], edit plan: Plan) {
-  if shortest_stretch(periods, plan.routine) is some((start, stretch)) {
+  if shortening.shortest_stretch(periods, plan.routine) is some((start, stretch)) {
     plan = Plan { opening: plan.opening + plan.routine[..start], routine: stretch }
   }
 
   direct = Plan { opening: [], routine: plan.routine }
   if reaches_routine(timers, direct) { plan = direct }
-}
-
-// Returns a shorter routine that's part of this one, and where it starts.
-fn shortest_stretch(periods: [Period], routine: [Plate]) -> (Size, List<Plate>)? {
-  reach = min(routine.size, shortening_reach)
-  replay = List.filled_by(2 * reach, beat => routine[beat % routine.size])
-  for length in periods.size..reach {
-    for start in 0..reach {
-      stretch = replay[start..start + length]
-      if act.is_endless(periods, stretch) { return (start, copy stretch) }
-    }
-  }
-
-  none
 }
 
 // After its first lap, an endless routine no longer depends on what came before it.

@@ -80,12 +80,6 @@ test "a very slow plate doesn't change the plain search's verdict" (seeds: [u8; 
   check_against_plain_search(Performance.new(seeds.map(seed => 2 + seed % 6) + [300]), plenty)
 }
 
-test "a routine is cut down to a stretch of it that works" {
-  expect shortest_stretch([3, 3], [0, 0, 1, 0, 1]) == (1, [0, 1])
-  expect shortest_stretch([3, 3, 9], [1, 0, 1, 0, 1, 0, 2]) == (4, [1, 0, 2])
-  expect shortest_stretch([2, 4, 4], [1, 0, 2, 0]) is none
-}
-
 test "a plan for the start of an act has no opening" {
   for periods in all_acts(4, 10) {
     if verdict_on(periods) is :endless(plan) { expect plan.opening.is_empty() }

@@ -1,0 +1,66 @@
+// Finds a stretch of an endless routine that's a routine by itself. The gaps inside a stretch are
+// already short enough, so only the one from its end back around to its start has to be measured.
+import ./act { Period, Plate }
+
+// Only starts and lengths below this are tried.
+const max_reach = 200
+
+// How many starts are tried at once.
+const lanes = 32
+
+// A count for each beat. It stops at 255, which is longer than any stretch.
+type Distances = [u8; 2 * max_reach + lanes]
+
+// How far each beat is from a plate's last touch before it, and from its first at or after it.
+type Gaps { period: Period, behind: Distances, ahead: Distances }
+
+// Returns a shorter routine that's part of this endless one, and where it starts.
+pub simd fn shortest_stretch(periods: [Period], routine: [Plate]) -> (Size, List<Plate>)? {
+  reach = min(routine.size, max_reach)
+  if periods.size >= reach { return none }
+
+  replay = List.filled_by(2 * reach, beat => routine[beat % routine.size])
+  plates = List.filled_by(periods.size, plate => gaps_in(replay, plate, periods[plate]))
+  for length in periods.size..reach {
+    for first in 0..reach by lanes {
+      var starts = u32.max_value()
+      for gaps in plates { starts &= gaps.good_starts(first, length) }
+
+      start = first + starts.trailing_zeros()
+      if starts != 0 and start < reach { return (start, copy replay[start..start + length]) }
+    }
+  }
+
+  none
+}
+
+fn gaps_in(replay: [Plate], plate: Plate, period: Period) -> Gaps {
+  unknown: Distances = [255; 2 * max_reach + lanes]
+  var gaps = Gaps { period, behind: unknown, ahead: unknown }, behind: u8 = 255, ahead: u8 = 255
+  for beat, touched in replay {
+    gaps.behind[beat] = behind
+    behind = if touched == plate { 1 } else { behind.saturating_add(1) }
+  }
+
+  for beat, touched in reverse replay {
+    ahead = if touched == plate { 0 } else { ahead.saturating_add(1) }
+    gaps.ahead[beat] = ahead
+  }
+
+  gaps
+}
+
+// Returns a bit for each start from `first` on, which is set if that stretch keeps the plate up. If
+// a stretch has no touch for the plate, the two distances add up to more than its length.
+inline fn Gaps.good_starts(self, first: Size, length: Size) -> u32 {
+  require first < max_reach, length < max_reach
+
+  longest = u8(min(@period, length))
+  var starts: u32 = 0
+  for k in 0..lanes {
+    around = @behind[first + length + k].saturating_add(@ahead[first + k])
+    starts |= if around <= longest { u32(1) << k } else { 0 }
+  }
+
+  starts
+}
