@@ -34,3 +34,37 @@ test "a packed beat agrees with a beat on a list" (seeds: [(u8, u8); 9], choice:
   expect layout.unpack(layout.after_touch(layout.start, touched))
     == expected.sorted().map(pair => pair.1)
 }
+
+test "words are compared field by field" (seeds: [(u8, u8); 9], a: u64, b: u64) {
+  layout = Layout.new(
+    each(timers_from(seeds, 127), fresh([1, 1, 5000, 1 << 40]), fresh([Int.max_value()]))
+  )
+
+  used = layout.fields.sum(field => Int(field.mask << field.shift))
+  (x, y) = (a & u64(used), b & u64(used))
+  least = layout.least(x, y)
+  expect layout.unpack(least)
+    == layout.fields.map(field => min(field.time_left(x), field.time_left(y)))
+  expect layout.covers(x, least) and layout.covers(y, least)
+  expect layout.covers(x, y) == (least == y)
+}
+
+test "a bound from before a touch covers just the states that lead to the one after it" (
+  seeds: [(u8, u8); 4],
+  others: [u8; 4],
+  choice: u8,
+) {
+  timers = timers_from(seeds, 6)
+  if timers.any(timer => timer.time_left == 1) { return }
+
+  layout = Layout.new(timers)
+  touched = choice % layout.groups.size
+  reached = layout.after_touch(layout.start, touched)
+  elsewhere = timers_from(List.filled_by(4, i => (seeds[i].0, others[i])), 6)
+    .map(timer => Timer { ..timer, time_left: max(timer.time_left, 2) })
+  other = layout.after_touch(Layout.new(elsewhere).start, touched)
+  for next in [reached, other, layout.least(reached, other)] {
+    expect layout.covers(layout.before_touch(layout.fresh, touched, next), layout.start)
+      == layout.covers(next, reached)
+  }
+}
