@@ -1,0 +1,29 @@
+// A list that grows a page at a time. Nothing is ever copied, so its peak is just what it holds.
+
+const page_size = 256
+
+pub type Pile<T: Plain> { pages: List<List<T>> = [], pub readonly size: Size = 0 }
+
+pub fn Pile.new() -> Pile<T> { Pile {} }
+
+pub inline fn Pile.at(self, index: Size) -> edit T { @pages[index / page_size][index % page_size] }
+
+// Replaces an item, or adds one just past the end.
+pub inline fn Pile.put(edit self, index: Size, item: T) {
+  require index <= @size
+
+  if index < @size {
+    @pages[index / page_size][index % page_size] = item
+    return
+  }
+
+  if index % page_size == 0 { @add_page() }
+  @pages[index / page_size].push(item)
+  @size += 1
+}
+
+fn Pile.add_page(edit self) {
+  var page = List<T>()
+  page.reserve(page_size)
+  @pages.push(page)
+}
