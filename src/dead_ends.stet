@@ -23,7 +23,7 @@ pub fn DeadEnds.new() -> DeadEnds { DeadEnds { shelves: WordMap.new(), blocks: P
 
 // The most that it takes while one more bound is added.
 pub inline fn DeadEnds.peak_bytes(self) -> Int {
-  @shelves.peak_bytes() + (@blocks.size + 1) * block_words * 8
+  @shelves.peak_bytes() + @blocks.peak_bytes(block_words * 8)
 }
 
 // Returns a bound from the shelf that covers the state.

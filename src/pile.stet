@@ -1,10 +1,16 @@
-// A list that grows a page at a time. Nothing is ever copied, so its peak is just what it holds.
+// A list that grows a page at a time. Nothing is ever copied, so it has no peak as it grows.
 
 const page_size = 256
 
 pub type Pile<T: Plain> { pages: List<List<T>> = [], pub readonly size: Size = 0 }
 
 pub fn Pile.new() -> Pile<T> { Pile {} }
+
+// The most that it takes with one more item. The allocator's own use of a page was measured at a
+// seventh, and a fifth covers the list of pages too.
+pub inline fn Pile.peak_bytes(self, item_bytes: Size) -> Int {
+  (@size + 1) * (item_bytes + item_bytes / 5)
+}
 
 pub inline fn Pile.at(self, index: Size) -> edit T { @pages[index / page_size][index % page_size] }
 

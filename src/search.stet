@@ -1,10 +1,17 @@
 // A depth-first search of the reachable states. Coming back to a state that's still on the path is
 // a cycle. A state whose moves have all been tried is dead, and if the first one dies, no cycle
 // exists.
+//
+// A move fails for a reason that would hold with more time left, too. So a state that dies leaves a
+// bound, within which all of its moves fail, and no state that the bound covers is searched. Only
+// dead states are skipped, so the cycle is the one that a search of every state would find.
 import ./act { Plate }
-import ./layout { Group, GroupId, Layout, State, Timer }
-import ./lookahead { Lookahead, Moves }
-import ./state_table { StateTable }
+import ./dead_ends { DeadEnds }
+import ./layout { Bound, Group, GroupId, Layout, State, Timer }
+import ./lookahead { Lookahead, Outlook }
+import ./pile { Pile }
+import ./recency { Rank, Recency }
+import ./word_map { WordMap }
 
 // Play the opening once, and then the routine forever.
 pub data Plan { opening: List<Plate>, routine: List<Plate> }
@@ -15,136 +22,157 @@ pub type Outcome = found(Plan) | exhausted | out_of_memory
 
 pub data Search { outcome: Outcome, states: Size }
 
-// A state on the path, the group that was touched to leave it, and the moves that are left to try.
-type Step { state: State, untried: Moves, touched: u8 = 0 }
+type Step {
+  state: State,
+  order: Recency,
+  untried: u32,  // a bit for the rank of each plate that's still to be tried
+  bound: Bound,  // In any state that this covers, all the other moves fail.
+}
 
-const step_bytes = 16
+// The group whose touch led to this step.
+inline fn Step.touched(self) -> GroupId { @order.group_at(0) }
+
+const step_bytes = 32
 const plate_bytes = 8
 
-// All of the memory that grows with a search.
-type Trail { seen: StateTable, path: List<Step> = [], path_room: Size = 16 }
+// What a state counts for against the memory limit, even once its bound has been replaced.
+// Otherwise a plate with a very long period could keep a search going for hours in little memory.
+const state_bytes = 16
 
-fn Trail.bytes(self) -> Int { @seen.bytes() + @path_room * step_bytes }
+// A shelf is named by the order of all the plates but this many. With fewer, too many bounds are
+// missed, and with more, the shelves take too long to look through.
+const unordered_plates = 5
 
-// Makes room for one more state, or returns false if that would pass the limit. While a part
-// doubles, its old memory and its new are both in use.
-inline fn Trail.make_room(edit self, max_bytes: Size) -> Bool {
-  if @seen.is_full() {
-    if @bytes() + 2 * @seen.bytes() > max_bytes { return false }
-    @seen.grow()
-  }
-
-  if @path.size == @path_room {
-    if @bytes() + 2 * @path_room * step_bytes > max_bytes { return false }
-    @path.reserve(@path_room)
-    @path_room *= 2
-  }
-
-  true
-}
-
-inline fn Trail.enter(edit self, state: State, moves: Moves) {
-  @seen.add(state)
-  @path.push(Step { state, untried: moves })
-}
-
-// The timers have to be as `Layout.new` asks. A plan's plates are positions among them.
-pub fn run(timers: [Timer], max_bytes: Size) -> Search {
+// The timers have to be as `Layout.new` and `Recency.new` ask. A plan's plates are positions among
+// them.
+pub simd fn run(timers: [Timer], max_bytes: Size) -> Search {
   packing = Layout.new(timers)
   ahead = Lookahead.new(packing)
-  var trail = Trail { seen: StateTable.new() }
-  trail.enter(packing.start, ahead.moves(packing.start))
+  shelf_plates: Rank = max(timers.size - unordered_plates, 1)
+  slowest = packing.groups.size - 1
 
-  while trail.path.size > 0 {
-    edit step = trail.path[trail.path.size - 1]
-    if step.untried == 0 {
-      trail.seen.mark_dead(step.state)
-      trail.path.truncate(trail.path.size - 1)
+  // Every cycle touches the slowest group, so it's enough to look for a repeat just after that.
+  // `milestones` has the depths of those states on the path.
+  var path = Pile<Step>(), milestones = WordMap.new(), dead = DeadEnds.new()
+  var depth: Size = 0, states: Size = 1
+  var step =
+    enter(packing, ahead, packing.start, Recency.new(packing), ahead.outlook(packing.start))
+
+  loop {
+    while step.untried == 0 {
+      if depth == 0 { return Search { outcome: :exhausted, states } }
+
+      dead.add(packing, step.order.latest(shelf_plates), step.bound)
+      if step.touched() == slowest { milestones.remove(step.state) }
+
+      depth -= 1
+      failed = replace(edit step, path.at(depth))
+      step.bound = packing.before_touch(step.bound, failed.touched(), failed.bound)
+    }
+
+    // Any order would give the same verdict. Of those that were tried, the longest wait first gave
+    // the shortest cycles.
+    rank = step.untried.bit_width() - 1
+    step.untried ^= u32(1) << rank
+    touched = step.order.group_at(rank)
+    state = packing.after_touch(step.state, touched)
+    order = step.order.after_touch(rank)
+
+    if dead.find(packing, order.latest(shelf_plates), state) is some(bound) {
+      step.bound = packing.before_touch(step.bound, touched, bound)
       continue
     }
 
-    touched = longest_waiting(packing, step.state, step.untried)
-    step.untried ^= u32(1) << touched
-    step.touched = u8(touched)
-    state = packing.after_touch(step.state, touched)
+    outlook = ahead.outlook(state)
+    if outlook is :overbooked(beats) {
+      step.bound = packing.before_touch(step.bound, touched, ahead.as_busy(state, beats))
+      continue
+    }
 
-    // A state with no moves is quicker to judge again than to look up, so it's never stored.
-    moves = ahead.moves(state)
-    if moves == 0 { continue }
+    path.put(depth, step)
+    depth += 1
+    step = enter(packing, ahead, state, order, outlook)
 
-    match trail.seen.status(state) {
-      :dead => continue
-      :on_path => {
-        return Search {
-          outcome: unroll(packing.groups, trail.path, state, max_bytes - trail.bytes()),
-          states: trail.seen.size,
-        }
+    bytes = path.peak_bytes(step_bytes) + milestones.peak_bytes() + dead.peak_bytes()
+    if max(bytes, (states + 1) * state_bytes) > max_bytes {
+      return Search { outcome: :out_of_memory, states }
+    }
+
+    if touched == slowest {
+      if milestones.get(state) is some(earlier) {
+        path.put(depth, step)
+        outcome = unroll(packing.groups, path, earlier, depth - earlier, max_bytes - bytes)
+        return Search { outcome, states }
       }
-      :unseen => {}
+
+      milestones.put(state, depth)
     }
 
-    if not trail.make_room(max_bytes) {
-      return Search { outcome: :out_of_memory, states: trail.seen.size }
-    }
-
-    trail.enter(state, moves)
-    each_move(moves, next => trail.seen.prefetch(packing.after_touch(state, next)))
-  }
-
-  Search { outcome: :exhausted, states: trail.seen.size }
-}
-
-// Any order would give the same verdict. Of those that were tried, this one gave the shortest
-// cycles.
-inline fn longest_waiting(packing: Layout, state: State, moves: Moves) -> GroupId {
-  var best = 0, longest = -1
-  each_move(moves, group => {
-    field = packing.groups[group].most_urgent
-    waited = field.period - field.time_left(state)
-    if waited > longest { (best, longest) = (group, waited) }
-  })
-
-  best
-}
-
-inline fn each_move(moves: Moves, visit: fn(GroupId)) {
-  var remaining = moves
-  while remaining != 0 {
-    visit(remaining.trailing_zeros())
-    remaining &= remaining - 1
+    states += 1
   }
 }
 
-// Turns a path that has come back to `repeated` into touches of single plates. A group's plates
-// take turns, so the cycle is played until each group is back at the plate that it began with.
-fn unroll(groups: [Group], path: [Step], repeated: State, spare_bytes: Int) -> Outcome {
-  cycle_start =
-    path.find_where(step => step.state == repeated) else panic("it's marked as on the path")
-  cycle = path[cycle_start..]
+// Begins a step with the moves that counting doesn't rule out. None of them lets a plate fall.
+inline fn enter(
+  packing: Layout,
+  ahead: Lookahead,
+  state: State,
+  order: Recency,
+  outlook: Outlook,
+) -> Step {
+  due_within = outlook.due_within()
+  bound = if outlook is :full(beats) { ahead.as_busy(state, beats) } else { packing.fresh }
 
-  var laps = 1
+  var due: u32 = 0, untried: u32 = 0
+  for id, group in packing.groups {
+    due |= u32(Int(group.most_urgent.time_left(state) <= due_within)) << id
+  }
+
+  // A group's move goes to the one of its plates that has waited longest.
+  for rank in reverse 0..packing.fields.size {
+    group = order.group_at(rank)
+    untried |= ((due >> group) & 1) << rank
+    due &= ~(u32(1) << group)
+  }
+
+  Step { state, order, untried, bound }
+}
+
+// Turns a path whose state at `repeated` comes back `beats` later into touches of single plates. A
+// group's plates take turns, so the cycle is played until each group is back at the plate that it
+// began with.
+fn unroll(
+  groups: [Group],
+  path: Pile<Step>,
+  repeated: Size,
+  beats: Size,
+  spare_bytes: Int,
+) -> Outcome {
+  // The path may have come onto the cycle some way before the repeat was noticed.
+  var start = repeated
+  while start > 0 and path.at(start - 1).state == path.at(start - 1 + beats).state { start -= 1 }
+
+  var turns = List.filled(groups.size, 0), laps = 1
+  for depth in start..start + beats { turns[path.at(depth + 1).touched()] += 1 }
   for id, group in groups {
-    own_laps = group.size / group.size.gcd(cycle.count(step => step.touched == id))
+    own_laps = group.size / group.size.gcd(turns[id])
     laps = laps / laps.gcd(own_laps) * own_laps
   }
 
-  if (cycle_start + laps * cycle.size) * plate_bytes > spare_bytes { return :out_of_memory }
+  if (start + laps * beats) * plate_bytes > spare_bytes { return :out_of_memory }
 
-  var turns = List.filled(groups.size, 0)
-  opening = take_turns(groups, edit turns, path[..cycle_start], 1)
-  :found(Plan { opening, routine: take_turns(groups, edit turns, cycle, laps) })
+  turns.fill(0)
+  opening = List.filled_by(start, beat => take_turn(groups, edit turns, path.at(beat + 1)))
+  routine = List.filled_by(laps * beats, beat => {
+    take_turn(groups, edit turns, path.at(start + beat % beats + 1))
+  })
+
+  :found(Plan { opening, routine })
 }
 
-fn take_turns(groups: [Group], edit turns: [Int], steps: [Step], laps: Int) -> List<Plate> {
-  var touches = List<Plate>()
-  touches.reserve(laps * steps.size)
-  for _ in 0..laps {
-    for step in steps {
-      group = groups[step.touched]
-      touches.push(group.first + turns[step.touched] % group.size)
-      turns[step.touched] += 1
-    }
-  }
-
-  touches
+fn take_turn(groups: [Group], edit turns: [Int], step: Step) -> Plate {
+  group = groups[step.touched()]
+  turn = turns[step.touched()]
+  turns[step.touched()] += 1
+  group.first + turn % group.size
 }

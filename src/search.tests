@@ -1,3 +1,5 @@
+import ./act { Period }
+import ./every_state
 import ./helpers { all_acts, fresh, timers_from }
 import ./plain
 
@@ -42,8 +44,52 @@ test "with too little memory it gives up, and doesn't guess" {
 }
 
 test "a routine that wouldn't fit in memory isn't written out" {
-  groups = Layout.new(fresh([3, 3, 3])).groups
-  path = [Step { state: 1, untried: 0 }]
-  expect unroll(groups, path, 1, 24) == :found(Plan { opening: [], routine: [0, 1, 2] })
-  expect unroll(groups, path, 1, 23) is :out_of_memory
+  packing = Layout.new(fresh([3, 3, 3]))
+  var path = Pile<Step>()
+  for depth in 0..2 {
+    path.put(depth, Step { state: 1, order: Recency.new(packing), untried: 0, bound: 1 })
+  }
+
+  expect unroll(packing.groups, path, 0, 1, 24) == :found(Plan { opening: [], routine: [0, 1, 2] })
+  expect unroll(packing.groups, path, 0, 1, 23) is :out_of_memory
+}
+
+// The plan has to make the same touches as the first cycle of a search that learns no bounds.
+fn check_against_every_state(timers: [Timer]) {
+  outcome = run(timers, plenty).outcome
+  (opening, cycle) = every_state.first_cycle(timers) else {
+    expect outcome is :exhausted
+    return
+  }
+
+  :found(plan) = outcome else panic("a cycle was missed")
+  expect plan.opening.map(plate => timers[plate].period) == opening
+  expect plan.routine.size % cycle.size == 0
+  for beat, plate in plan.routine { expect timers[plate].period == cycle[beat % cycle.size] }
+}
+
+test "bounds don't change the answer for tight acts" {
+  periods: List<Period> = each(
+    [4, 6, 7, 9, 12, 14, 16, 18],
+    [4, 5, 10, 10, 12, 14, 15, 20],
+    [3, 5, 8, 12, 16, 20, 35, 40],
+    [2, 6, 7, 29, 38, 40, 50, 52, 52],
+    [5, 6, 6, 9, 10, 13, 25, 34, 42, 58],
+    [4, 6, 6, 7, 10, 14, 15],
+    [2, 5, 7, 300],
+  )
+
+  check_against_every_state(fresh(periods))
+}
+
+test "bounds don't change the answer for generated tight acts" (seeds: [(u8, u8); 16]) {
+  var timers = List<Timer>(), load = 0.0
+  for (a, b) in seeds {
+    period = 2 + Int(a % 20)
+    if timers.size == 7 or load + 1.0 / F64(period) > 1.0 { continue }
+    load += 1.0 / F64(period)
+    timers.push(Timer { period, time_left: period - b % period / 2 })
+  }
+
+  check_against_every_state(timers.sorted_by(timer => (timer.period, timer.time_left)))
 }

@@ -17,9 +17,13 @@ check() {
 
 check 0 Endless 1 4 6 7 9 12 14 16 18
 
-# Four million states are exhausted within 100 MiB, which is about three words each.
-check 0 Doomed 4000000 3 4 7 23 26 29 34 40 --memory 100
-check 3 Undecided 1000000 3 4 7 23 26 29 34 40 --memory 32
+# A search of every state would store four million here, and over 25 million for the second act.
+check 0 Doomed 1 3 4 7 23 26 29 34 40 --memory 1
+check 0 Doomed 1 2 7 9 17 29 38 46 52 60 --memory 1
+
+# Three million states are exhausted within 64 MiB, which is under three words each.
+check 0 Doomed 3000000 6 6 7 10 12 14 17 22 30 31 35 35 --memory 64
+check 3 Undecided 1000000 6 6 7 10 12 14 17 22 30 31 35 35 --memory 32
 
 # Here the states form one long path, which fills the default limit.
 check 3 Undecided 10000000 2 3 1000000000
