@@ -24,14 +24,14 @@ test "it announces both kinds of win" {
 test "it answers a hint" {
   expect said_after([2, 4, 4], "010", :hint) == "Try C."
   expect said_after([2, 4, 4], "000", :hint).starts_with("From here a crash is certain.")
-  expect said_after([2, 3, 1_000_000], "", :hint).starts_with("Undecided.")
+  expect said_after([3, 4, 4, 1_000_000], "", :hint).starts_with("Undecided.")
 }
 
 test "it says whether the act could have lasted" {
   expect said_after([2, 4, 4], "1022", :ask)
     == "You lost it on beat 4 by touching C, where A would have done.\nThe act can last forever, by repeating 4 beats: A C A B"
   expect said_after([2, 3, 12], "01", :ask).starts_with("The act was doomed from the start.")
-  expect said_after([2, 3, 1_000_000], "01", :ask).starts_with("Undecided.")
+  expect said_after([3, 4, 4, 1_000_000], "01", :ask).starts_with("Undecided.")
 }
 
 test "a long routine is never shown in part" {

@@ -14,22 +14,22 @@ test "solve prints each kind of verdict" with scenarios {
     check_solve("4 2 4", 0, [
       "Plates: A=4 B=2 C=4 (load 100.0%)",
       "Endless. Repeat 4 beats: B C B A",
-      "States searched: 8",
+      "States searched: 4",
     ])
     check_solve("2 3 12", 0, [
       "Plates: A=2 B=3 C=12 (load 91.7%)",
       "Doomed. Every way of keeping up A, B and C ends in a crash.",
-      "States searched: 19",
+      "States searched: 0",
     ])
     check_solve("2 2 9", 0, [
       "Plates: A=2 B=2 C=9 (load 111.1%)",
       "Doomed. The plates need more than one touch a beat.",
       "States searched: 0",
     ])
-    check_solve("2 3 1000000 --memory 1", 3, [
-      "Plates: A=2 B=3 C=1000000 (load 83.3%)",
+    check_solve("3 4 4 1000000 --memory 1", 3, [
+      "Plates: A=3 B=4 C=4 D=1000000 (load 83.3%)",
       "Undecided. The search reached its memory limit, which --memory raises.",
-      "States searched: 27,946",
+      "States searched: 27,991",
     ])
   })
 }

@@ -38,7 +38,7 @@ test "crashing an act doesn't make it doomed" {
 }
 
 test "a call that the solver can't decide doesn't win" {
-  var round = Round.new([2, 3, 5000])
+  var round = Round.new([3, 4, 4, 5000])
   round.apply(:call_doomed, 10_000)
   expect round.win is none and round.remark == :undecided(:memory)
 }

@@ -10,6 +10,9 @@ import ./shortening
 // longer.
 const capped_width = 8
 
+// Loads are added up in fixed point, where this is one touch a beat.
+const full_load = 1 << 61
+
 pub type Verdict = endless(Plan) | doomed(Cause) | undecided(Limit)
 
 pub type Cause =
@@ -20,7 +23,7 @@ pub type Cause =
 
 pub type Limit = memory | word_size
 
-// `states` is how many the searches stored, in all.
+// `states` is how many the searches entered, in all.
 pub data Answer { verdict: Verdict, states: Int }
 
 pub fn solve(performance: Performance, max_bytes: Size) -> Answer {
@@ -87,11 +90,21 @@ fn along_the_row(timers: [Timer]) -> Plan? {
 }
 
 // Removing plates never makes an act harder. So if the fastest few are doomed, the act is too, and
-// the slow ones' times needn't multiply the states. Returns those few.
+// the slow ones' times needn't multiply the states. Returns those few, which are all of the plates
+// if `prospect` dooms the whole act.
 fn Solver.search_fewer_plates(edit self, timers: [Timer]) -> List<Plate>? {
   plates = by_period(timers)
-  for count in 2..plates.size {
-    if not layout.fits(plates[..count].map(plate => timers[plate])) { break }
+  sorted = plates.map(plate => timers[plate])
+  is_at_start = timers.all(timer => timer.time_left == timer.period)
+  for count in 2..=plates.size {
+    if not layout.fits(sorted[..count]) { break }
+    match @prospect(sorted[..count]) {
+      :doomed => return plates[..count].sorted()
+      :endless => if is_at_start { continue }
+      :open => {}
+    }
+
+    if count == plates.size { break }
     match @search(timers, plates[..count]) {
       :doomed(_) => return plates[..count].sorted()
       :undecided(_) => break
@@ -100,6 +113,45 @@ fn Solver.search_fewer_plates(edit self, timers: [Timer]) -> List<Plate>? {
   }
 
   none
+}
+
+// What's known of an act from its start, without searching it. `endless` only saves a search for
+// doom, and never becomes a verdict.
+type Prospect = endless | doomed | open
+
+// The timers have to be in `by_period`'s order, and to fit in a word.
+fn Solver.prospect(edit self, timers: [Timer]) -> Prospect {
+  if is_light(timers) { return :endless }
+  if timers[0].period == 1 {
+    return if timers.size == 1 { :endless } else { :doomed }
+  }
+
+  others = without_fastest(timers)
+  if is_overloaded(others) { return :doomed }
+
+  var theirs = @prospect(others)
+  if theirs is :open {
+    theirs = match @search(others, all_plates(others)) {
+      :endless(_) => :endless
+      :doomed(_) => :doomed
+      :undecided(_) => :open
+    }
+  }
+
+  // A plate of period 2 fits between the touches of any routine for the others. A slower one may
+  // not.
+  if theirs is :doomed or timers[0].period == 2 { theirs } else { :open }
+}
+
+// Strike the first plate's touches out of a routine, and what's left is a routine for this smaller
+// act. The p + 1 beats from one touch of another plate to its next, both included, have at least
+// (p + 1) / fastest touches to strike out.
+fn without_fastest(timers: [Timer]) -> List<Timer> {
+  fastest = timers[0].period
+  timers[1..].map(timer => {
+    period = timer.period - Int((u64(timer.period) + 1) / u64(fastest))
+    Timer { period, time_left: period }
+  })
 }
 
 // Shortening a period never makes an act easier. So a plan for the act with its periods capped
@@ -124,14 +176,19 @@ fn Solver.search_shorter_periods(edit self, timers: [Timer]) -> Plan? {
 // Whether the sum of 1 / period is above 1. Each share is rounded down, so true is always right,
 // and an act that's only just overloaded is left to the search.
 fn is_overloaded(timers: [Timer]) -> Bool {
-  whole = 1 << 61
-  var spare = whole
+  var spare = full_load
   for timer in timers {
-    spare -= whole / timer.period
+    spare -= full_load / timer.period
     if spare < 0 { return true }
   }
 
   false
+}
+
+// Every act with a load of at most 5/6 has a routine (Kawamura, "Proof of the Density Threshold
+// Conjecture for Pinwheel Scheduling", 2024). Each share is rounded up.
+fn is_light(timers: [Timer]) -> Bool {
+  timers.sum(timer => full_load / timer.period + 1) <= full_load / 6 * 5
 }
 
 fn all_plates(timers: [Timer]) -> List<Plate> { List.filled_by(timers.size, plate => plate) }

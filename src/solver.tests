@@ -1,5 +1,5 @@
 import ./act { Period }
-import ./helpers { all_acts }
+import ./helpers { all_acts, fresh }
 import ./plain
 
 const plenty = 1 << 28
@@ -50,9 +50,38 @@ test "an act that uses every beat isn't overloaded" {
 }
 
 test "it's undecided at its memory limit, and decided with more" {
-  performance = Performance.new([2, 3, 5000])
+  performance = Performance.new([3, 4, 4, 5000])
   expect solve(performance, 10_000).verdict == :undecided(:memory)
-  expect solve(performance, plenty).verdict == :doomed(:exhausted([0, 1, 2]))
+  expect solve(performance, plenty).verdict == :doomed(:exhausted([0, 1, 2, 3]))
+}
+
+test "striking out the fastest plate dooms an act with no search, however slow the last plate is" {
+  expect solve(Performance.new([2, 3, each(5000, 1 << 58)]), 0)
+    == Answer { verdict: :doomed(:exhausted([0, 1, 2])), states: 0 }
+}
+
+// The plates that it blames have to be the fewest of the fastest that the search alone dooms.
+fn check_against_search_alone(periods: [Period]) {
+  timers = fresh(periods)
+  if is_overloaded(timers) { return }
+
+  for count in 2..=timers.size {
+    if search.run(timers[..count], plenty).outcome is :exhausted {
+      expect verdict_on(periods) == :doomed(:exhausted(all_plates(timers[..count])))
+      return
+    }
+  }
+
+  expect verdict_on(periods) is :endless(_)
+}
+
+test "shortcuts don't change the plates that are blamed in a small act" {
+  for periods in all_acts(5, 14) { check_against_search_alone(periods) }
+}
+
+test "shortcuts don't change the plates that are blamed in a tight act" (seeds: [u8; 8]) {
+  periods = List.filled_by(8, plate => Period(2 + 2 * plate + seeds[plate] % (3 + 3 * plate)))
+  check_against_search_alone(periods[..each(6, 7, 8)].sorted())
 }
 
 test "an easy act of any size is played along the row" {

@@ -26,4 +26,4 @@ check 0 Doomed 3000000 6 6 7 10 12 14 17 22 30 31 35 35 --memory 64
 check 3 Undecided 1000000 6 6 7 10 12 14 17 22 30 31 35 35 --memory 32
 
 # Here the states form one long path, which fills the default limit.
-check 3 Undecided 10000000 2 3 1000000000
+check 3 Undecided 10000000 3 4 4 1000000000
