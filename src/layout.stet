@@ -5,7 +5,7 @@
 // lowest. It never helps to touch any but the most urgent of a group, so a move only names a group.
 import ./act { Period }
 
-// The top bit is left for the table of states, which keeps a mark there.
+// The top bit is left free, to show when the highest field borrows in a subtraction.
 pub const state_bits = 63
 
 // No field of a State is 0, since that plate would have fallen.

@@ -35,38 +35,73 @@ inline fn Step.touched(self) -> GroupId { @order.group_at(0) }
 const step_bytes = 32
 const plate_bytes = 8
 
-// What a state counts for against the memory limit, even once its bound has been replaced.
-// Otherwise a plate with a very long period could keep a search going for hours in little memory.
+// What a state counts for against the memory limit, even once its bound is replaced or forgotten.
+// Otherwise a search could go on for hours within the limit.
 const state_bytes = 16
 
 // A shelf is named by the order of all the plates but this many. With fewer, too many bounds are
 // missed, and with more, the shelves take too long to look through.
 const unordered_plates = 5
 
+// A longer name would give most bounds a shelf each.
+const max_shelf_plates = 7
+
+// All of the memory that grows with a search.
+type Trail {
+  path: Pile<Step>,
+  // Every cycle touches the slowest group, so it's enough to look for a repeat just after that.
+  // These are the depths of those states on the path.
+  milestones: WordMap,
+  dead: DeadEnds,
+  shelf_plates: Rank,
+}
+
+fn Trail.new(plates: Size) -> Trail {
+  Trail {
+    path: Pile.new(),
+    milestones: WordMap.new(),
+    dead: DeadEnds.new(),
+    shelf_plates: (plates - unordered_plates).clamp(1, max_shelf_plates),
+  }
+}
+
+inline fn Trail.shelf(self, order: Recency) -> u64 { order.latest(@shelf_plates) }
+
+// The most that it takes while one more state is entered or dies.
+inline fn Trail.peak_bytes(self) -> Int {
+  @path.peak_bytes(step_bytes) + @milestones.peak_bytes() + @dead.peak_bytes()
+}
+
+// Returns false if one more state could pass the limit. Bounds can be learned again, so it forgets
+// them before it gives up.
+inline fn Trail.make_room(edit self, max_bytes: Size) -> Bool {
+  if @peak_bytes() <= max_bytes { return true }
+
+  @dead = DeadEnds.new()
+  @peak_bytes() <= max_bytes
+}
+
 // The timers have to be as `Layout.new` and `Recency.new` ask. A plan's plates are positions among
 // them.
 pub simd fn run(timers: [Timer], max_bytes: Size) -> Search {
   packing = Layout.new(timers)
   ahead = Lookahead.new(packing)
-  shelf_plates: Rank = max(timers.size - unordered_plates, 1)
   slowest = packing.groups.size - 1
 
-  // Every cycle touches the slowest group, so it's enough to look for a repeat just after that.
-  // `milestones` has the depths of those states on the path.
-  var path = Pile<Step>(), milestones = WordMap.new(), dead = DeadEnds.new()
-  var depth: Size = 0, states: Size = 1
+  var trail = Trail.new(timers.size), depth: Size = 0, states: Size = 1
   var step =
     enter(packing, ahead, packing.start, Recency.new(packing), ahead.outlook(packing.start))
 
   loop {
     while step.untried == 0 {
       if depth == 0 { return Search { outcome: :exhausted, states } }
+      if not trail.make_room(max_bytes) { return Search { outcome: :out_of_memory, states } }
 
-      dead.add(packing, step.order.latest(shelf_plates), step.bound)
-      if step.touched() == slowest { milestones.remove(step.state) }
+      trail.dead.add(packing, trail.shelf(step.order), step.bound)
+      if step.touched() == slowest { trail.milestones.remove(step.state) }
 
       depth -= 1
-      failed = replace(edit step, path.at(depth))
+      failed = replace(edit step, trail.path.at(depth))
       step.bound = packing.before_touch(step.bound, failed.touched(), failed.bound)
     }
 
@@ -78,7 +113,7 @@ pub simd fn run(timers: [Timer], max_bytes: Size) -> Search {
     state = packing.after_touch(step.state, touched)
     order = step.order.after_touch(rank)
 
-    if dead.find(packing, order.latest(shelf_plates), state) is some(bound) {
+    if trail.dead.find(packing, trail.shelf(order), state) is some(bound) {
       step.bound = packing.before_touch(step.bound, touched, bound)
       continue
     }
@@ -89,23 +124,24 @@ pub simd fn run(timers: [Timer], max_bytes: Size) -> Search {
       continue
     }
 
-    path.put(depth, step)
+    trail.path.put(depth, step)
     depth += 1
     step = enter(packing, ahead, state, order, outlook)
 
-    bytes = path.peak_bytes(step_bytes) + milestones.peak_bytes() + dead.peak_bytes()
-    if max(bytes, (states + 1) * state_bytes) > max_bytes {
+    if (states + 1) * state_bytes > max_bytes or not trail.make_room(max_bytes) {
       return Search { outcome: :out_of_memory, states }
     }
 
     if touched == slowest {
-      if milestones.get(state) is some(earlier) {
-        path.put(depth, step)
-        outcome = unroll(packing.groups, path, earlier, depth - earlier, max_bytes - bytes)
+      if trail.milestones.get(state) is some(earlier) {
+        trail.path.put(depth, step)
+        trail.dead = DeadEnds.new()  // This leaves more room for the plan.
+        spare_bytes = max_bytes - trail.peak_bytes()
+        outcome = unroll(packing.groups, trail.path, earlier, depth - earlier, spare_bytes)
         return Search { outcome, states }
       }
 
-      milestones.put(state, depth)
+      trail.milestones.put(state, depth)
     }
 
     states += 1

@@ -43,6 +43,13 @@ test "with too little memory it gives up, and doesn't guess" {
   expect run(timers, 4096).outcome is :out_of_memory
 }
 
+test "forgetting its bounds to make room doesn't change the plan" {
+  timers = fresh([4, 9, 10, 11, 12, 12, 14, 30, 33, 47, 51, 52, 59])
+  (cramped, roomy) = (run(timers, 1 << 20), run(timers, plenty))
+  expect cramped.outcome is :found(_) and cramped.outcome == roomy.outcome
+  expect cramped.states != roomy.states
+}
+
 test "a routine that wouldn't fit in memory isn't written out" {
   packing = Layout.new(fresh([3, 3, 3]))
   var path = Pile<Step>()

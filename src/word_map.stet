@@ -12,10 +12,10 @@ pub type WordMap { slots: List<Slot>, size: Size = 0 } where slots.size > 0
 
 pub fn WordMap.new() -> WordMap { WordMap { slots: List.filled(initial_slots, Slot {}) } }
 
-// The most that it takes while one more key is added. As it doubles, the old slots and the new ones
-// are both in memory.
+// The most that it takes while one more key is added. The smaller tables that it has outgrown are
+// counted too, since the allocator may keep their memory.
 pub inline fn WordMap.peak_bytes(self) -> Int {
-  @slots.size * if @is_full() { 3 * slot_bytes } else { slot_bytes }
+  @slots.size * if @is_full() { 4 * slot_bytes } else { 2 * slot_bytes }
 }
 
 pub inline fn WordMap.get(self, key: u64) -> Size? {

@@ -27,3 +27,9 @@ check 3 Undecided 1000000 6 6 7 10 12 14 17 22 30 31 35 35 --memory 32
 
 # Here the states form one long path, which fills the default limit.
 check 3 Undecided 10000000 3 4 4 1000000000
+
+# These only fit because the search can forget its bounds.
+check 0 Endless 1 19 6 18 9 10 1882 1728 24 11 11 7 16 --memory 1
+check 0 Endless 1 23 6 15 21 14 22 14 14 2156 17 9 23 14 13 --memory 1
+check 0 Endless 1 11 6 16 12 7 13 13 17 22 14 1428 2084 23 --memory 1
+check 0 Endless 1 13 9 20 13 8 25 12 18 9 4611686018427387903 25 17 15 1048575 --memory 1
