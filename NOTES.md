@@ -21,5 +21,8 @@
 - Each level keeps its touches and its best star until the program ends. Nothing is saved.
 - A routine is shortened where that's easy, but needn't be the shortest. The game only spells out
   one of up to 60 beats, while `solve` prints any.
-- "States searched" adds up the states stored by all the searches for one act, shortcuts included.
+- "States searched" adds up the states entered by all the searches for one act, shortcuts included.
+  It's 0 if a shortcut needs no search.
+- Each state that a search enters counts as at least 16 bytes against the memory limit, even once
+  its memory is reused. So the limit also bounds the time, and can be reached with memory to spare.
 - Playing needs a terminal, and exits with 1 without one. Ctrl-C exits with 130.
