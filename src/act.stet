@@ -73,17 +73,20 @@ fn keeps_up(routine: [Plate], plate: Plate, period: Period) -> Bool {
   true
 }
 
-proof fn laps_are_alike(routine: [Plate], plate: Int, start: Int, beats: Int) {
-  claim if routine.size > 0
-      and start >= 0
-      and is_touched(routine, plate, start % routine.size, beats) {
-    is_touched(routine, plate, start, beats)
+pub proof fn laps_are_alike(routine: [Plate], plate: Int, start: Int, beats: Int) {
+  claim if routine.size > 0 and start >= 0 {
+    is_touched(routine, plate, start % routine.size, beats)
+      == is_touched(routine, plate, start, beats)
   }
 
   if routine.size > 0 and start >= routine.size {
     laps_are_alike(routine, plate, start - routine.size, beats)
     prove every beat in start - routine.size..start - routine.size + beats {
       routine[(beat + routine.size) % routine.size] == routine[beat % routine.size]
+    }
+
+    prove every beat in start..start + beats {
+      routine[(beat - routine.size) % routine.size] == routine[beat % routine.size]
     }
   }
 }

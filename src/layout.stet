@@ -4,6 +4,7 @@
 // interchangeable, so they form a group, whose fields are kept in order with the most urgent
 // lowest. It never helps to touch any but the most urgent of a group, so a move only names a group.
 import ./act { Period }
+import ./fate { Spin }
 
 // The top bit is left free, to show when the highest field borrows in a subtraction.
 pub const state_bits = 63
@@ -21,6 +22,17 @@ type Shift = Int where 0 <= it <= state_bits
 pub type GroupId = Int where 0 <= it < 17
 
 pub data Timer { period: Period, time_left: Period } where time_left <= period
+
+pub spec fn spins(timers: [Timer]) -> List<Spin> {
+  opaque
+
+  claim result.size == timers.size
+  claim every i in 0..timers.size {
+    result[i].period == timers[i].period and result[i].time_left == timers[i].time_left
+  }
+
+  timers.map(timer => Spin { period: timer.period, time_left: timer.time_left })
+}
 
 pub data Field { period: Period, shift: Shift, mask: u64 }
 

@@ -1,6 +1,7 @@
 // Decides whether a performance can go on forever. Shortcuts and the search propose a plan, and
 // it's checked against the rules before anyone sees it.
 import ./act { Period, Plate }
+import ./fate { Spin, is_doomed }
 import ./layout { Timer }
 import ./performance { Performance }
 import ./search { Plan }
@@ -176,10 +177,21 @@ fn Solver.search_shorter_periods(edit self, timers: [Timer]) -> Plan? {
 // Whether the sum of 1 / period is above 1. Each share is rounded down, so true is always right,
 // and an act that's only just overloaded is left to the search.
 fn is_overloaded(timers: [Timer]) -> Bool {
+  claim if result { is_doomed(layout.spins(timers)) }
+
+  spec plates = layout.spins(timers)
   var spare = full_load
-  for timer in timers {
+  for i, timer in timers {
+    invariant spare + fate.demand(plates[..i], full_load) >= full_load
+
+    proof fate.needs_its_share(plates[i], full_load)
+    proof fate.demand_of_one_more(plates, i, full_load)
     spare -= full_load / timer.period
-    if spare < 0 { return true }
+    if spare < 0 {
+      proof fate.demand_of_fewer(plates, i + 1, full_load)
+      proof fate.overbooked_is_doomed(plates, full_load)
+      return true
+    }
   }
 
   false

@@ -1,0 +1,76 @@
+// What it means for an act to be doomed. This module is never compiled. It gives the words for the
+// other modules' claims, and knows nothing of how the solver works.
+part proofs/fate, proofs/demand
+
+import ./act { Period, Plate }
+
+// A spinning plate. It needs its next touch within `time_left` beats, and has fallen at 0.
+pub spec data Spin { period: Int, time_left: Int }
+
+// Each plate has just been touched.
+pub spec fn at_start(periods: [Period]) -> List<Spin> {
+  periods.map(period => Spin { period, time_left: period })
+}
+
+pub spec fn after_touch(plates: [Spin], touched: Int) -> List<Spin> {
+  opaque
+
+  claim result.size == plates.size
+  claim every i in 0..plates.size {
+    result[i].period == plates[i].period
+      and result[i].time_left
+        == if i == touched { plates[i].period } else { plates[i].time_left - 1 }
+  }
+
+  aged = plates.map(plate => Spin { ..plate, time_left: plate.time_left - 1 })
+  if touched < 0 or touched >= plates.size { return aged }
+  aged.with_item_at(touched, Spin { ..plates[touched], time_left: plates[touched].period })
+}
+
+pub spec fn is_up(plates: [Spin]) -> Bool {
+  every i in 0..plates.size { plates[i].time_left >= 1 }
+}
+
+// Whether some choice of touches keeps every plate up for this many beats.
+pub spec fn can_last(plates: [Spin], beats: Int) -> Bool {
+  decreases beats
+
+  if beats <= 0 { return is_up(plates) }
+  is_up(plates)
+    and any touched in 0..plates.size { can_last(after_touch(plates, touched), beats - 1) }
+}
+
+// A count with no limit.
+spec data Beats { count: Int }
+
+// Whether there's a number of beats that no choice of touches gets through.
+pub spec fn is_doomed(plates: [Spin]) -> Bool {
+  opaque
+
+  plates.size > 0 and any beats: Beats { not can_last(plates, beats.count) }
+}
+
+// The fewest touches that keep the plate up for this many beats.
+pub spec fn touches_needed(plate: Spin, beats: Int) -> Int {
+  opaque
+
+  claim result >= 0
+  claim if plate.period >= 1 { (result == 0) == (plate.time_left > beats) }
+
+  if plate.time_left > beats or plate.period < 1 { return 0 }
+  1 + (beats - plate.time_left) / plate.period
+}
+
+pub spec fn demand(plates: [Spin], beats: Int) -> Int {
+  plates.sum(plate => touches_needed(plate, beats))
+}
+
+// An act that's doomed from its start has no routine.
+pub proof fn doomed_has_no_routine(periods: [Period], routine: [Plate]) {
+  require routine.size <= 1 << 48  // as every list that a program can hold is
+  claim if is_doomed(at_start(periods)) { not act.lasts_forever(periods, routine) }
+
+  if act.lasts_forever(periods, routine) {
+    routine_is_not_doomed(periods, at_start(periods), routine)
+  }
+}
