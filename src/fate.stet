@@ -1,6 +1,6 @@
 // What it means for an act to be doomed. This module is never compiled. It gives the words for the
 // other modules' claims, and knows nothing of how the solver works.
-part proofs/fate, proofs/demand
+part proofs/fate, proofs/demand, proofs/turns
 
 import ./act { Period, Plate }
 

@@ -3,7 +3,10 @@
 // Each plate has a field that's just wide enough for its period. Plates with equal periods are
 // interchangeable, so they form a group, whose fields are kept in order with the most urgent
 // lowest. It never helps to touch any but the most urgent of a group, so a move only names a group.
+part proofs/layout
+
 import ./act { Period }
+import ./bit_field { field_of, is_field, ones, top_run }
 import ./fate { Spin }
 
 // The top bit is left free, to show when the highest field borrows in a subtraction.
@@ -34,9 +37,16 @@ pub spec fn spins(timers: [Timer]) -> List<Spin> {
   timers.map(timer => Spin { period: timer.period, time_left: timer.time_left })
 }
 
-pub data Field { period: Period, shift: Shift, mask: u64 }
+pub type Field { pub readonly period: Period, pub readonly shift: Shift, pub readonly mask: u64 }
+  claim is_field(@shift, width_of(@period)) and @mask == ones(width_of(@period))
 
-pub inline fn Field.time_left(self, state: State) -> Int { Int((state >> @shift) & @mask) }
+pub inline fn Field.time_left(self, state: State) -> Int {
+  claim result == @value_in(state)
+
+  Int((state >> @shift) & @mask)
+}
+
+pub spec fn Field.value_in(self, word: u64) -> u64 { field_of(word, @shift, width_of(@period)) }
 
 pub type Group {
   pub readonly most_urgent: Field,
@@ -57,18 +67,56 @@ pub type Layout {
   // Item i has the bits that are at least 2 ^ i below the top of their field.
   below_top: [u64; 6] = [0; 6],
 }
+  claim are_adjacent(@fields) and are_groups_of(@groups, @fields)
+  claim have_masks(@fields, @one_beat, @top_bits, @below_top)
+  claim every field in @fields { field.value_in(@fresh) == field.period }
 
-pub fn width_of(period: Period) -> Shift { u64(period).bit_width() }
+// What a word says about each plate.
+pub spec fn Layout.plates(self, word: u64) -> List<Spin> {
+  opaque
+
+  claim result.size == @fields.size
+  claim every i in 0..@fields.size {
+    result[i].period == @fields[i].period and result[i].time_left == @fields[i].value_in(word)
+  }
+
+  @fields.map(field => Spin { period: field.period, time_left: field.value_in(word) })
+}
+
+pub fn width_of(period: Period) -> Shift {
+  claim result >= 1 and period <= ones(result)
+
+  u64(period).bit_width()
+}
 
 pub fn fits(timers: [Timer]) -> Bool { timers.sum(timer => width_of(timer.period)) <= state_bits }
 
 // The timers have to be sorted by period, and then by the time that's left.
 pub fn Layout.new(timers: [Timer]) -> Layout {
   require fits(timers)
+  claim result.plates(result.start) == spins(timers)
 
   var layout = Layout {}, shift = 0
   for position, timer in timers {
+    invariant layout.fields.size == position and shift == end_of(layout.fields, position)
+    invariant shift == timers[..position].sum(each => width_of(each.period))
+    invariant are_adjacent(layout.fields) and are_groups_of(layout.groups, layout.fields)
+    invariant have_masks(layout.fields, layout.one_beat, layout.top_bits, layout.below_top)
+    invariant every i in 0..position {
+      layout.fields[i].period == timers[i].period
+        and layout.fields[i].value_in(layout.fresh) == timers[i].period
+        and layout.fields[i].value_in(layout.start) == timers[i].time_left
+    }
+
+    invariant every word in [layout.start, layout.fresh, layout.one_beat, layout.top_bits] {
+      word <= ones(shift)
+    }
+
+    invariant every i in 0..6 { layout.below_top[i] <= ones(shift) }
+
+    spec (fields, groups, below_top) = (layout.fields, layout.groups, layout.below_top)
     width = width_of(timer.period)
+    prove shift + width <= state_bits
     field = Field { period: timer.period, shift, mask: (u64(1) << width) - 1 }
     if position == 0 or timers[position - 1].period != timer.period {
       layout.groups.push(Group {
@@ -86,12 +134,26 @@ pub fn Layout.new(timers: [Timer]) -> Layout {
     group.bits |= field.mask << shift
     group.refill = u64(timer.period) << shift
 
+    proof group_grows(groups, layout.groups, fields, field)
+    proof append_field(fields, field, layout.start, u64(timer.time_left))
+    proof append_field(fields, field, layout.fresh, u64(timer.period))
+    proof append_field(fields, field, layout.one_beat, 1)
+    proof append_top_bit(fields, field, layout.top_bits)
     layout.fields.push(field)
     layout.start |= u64(timer.time_left) << shift
     layout.fresh |= u64(timer.period) << shift
     layout.one_beat |= u64(1) << shift
     layout.top_bits |= u64(1) << (shift + width - 1)
-    for i in 0..6 { layout.below_top[i] |= (field.mask >> (1 << i)) << shift }
+    for i in 0..6 {
+      invariant every k in i..6 { layout.below_top[k] == below_top[k] }
+      invariant every k in 0..i {
+        is_appended(fields, field, below_top[k], field.mask >> (1 << k), layout.below_top[k])
+      }
+
+      proof append_field(fields, field, below_top[i], field.mask >> (1 << i))
+      layout.below_top[i] |= (field.mask >> (1 << i)) << shift
+    }
+
     shift += width
   }
 
@@ -101,8 +163,17 @@ pub fn Layout.new(timers: [Timer]) -> Layout {
 // Returns the state a beat later. The group's most urgent plate leaves the bottom of the group, and
 // comes back at the top with a full period. No other plate may be due.
 pub inline fn Layout.after_touch(self, state: State, touched: GroupId) -> State {
+  proved require fate.is_up(@plates(state))
+  claim @plates(result)
+    == fate.after_turn(@plates(state), @groups[touched].first, @groups[touched].size)
+
   group = @groups[touched]
   aged = state - @one_beat
+  proof subtract_fields(@fields, state, @one_beat, @fields.size)
+  prove every i in 0..@fields.size { is_moved_down(@fields, group, aged, i) } by {
+    move_group_down(@fields, group, aged, i)
+  }
+
   moved_down = ((aged & group.bits) >> group.width) & group.bits
   (aged & ~group.bits) | moved_down | group.refill
 }
@@ -111,22 +182,61 @@ pub inline fn Layout.after_touch(self, state: State, touched: GroupId) -> State 
 // covers. The touched plate has to have its full period in `next`, as it does after any such touch.
 pub inline fn Layout.before_touch(self, bound: Bound, touched: GroupId, next: Bound) -> Bound {
   require (next & @groups[touched].refill) == @groups[touched].refill
+  proved require fate.is_up(@plates(bound))
+  claim fate.is_before_turn(
+    @plates(result),
+    @plates(bound),
+    @plates(next),
+    @groups[touched].first,
+    @groups[touched].size,
+  )
 
   group = @groups[touched]
   moved_up = ((next & group.bits) <<% group.width) & group.bits
   any_time = group.most_urgent.mask << group.most_urgent.shift
-  @least(bound - @one_beat, (next & ~group.bits) | moved_up | any_time) + @one_beat
+  proof subtract_fields(@fields, bound, @one_beat, @fields.size)
+  prove every i in 0..@fields.size { is_moved_up(@fields, group, next, i) } by {
+    move_group_up(@fields, group, next, i)
+  }
+
+  aged = @least(bound - @one_beat, (next & ~group.bits) | moved_up | any_time)
+  prove every i in 0..@fields.size {
+    @fields[i].value_in(aged) + 1 <= @fields[i].value_in(bound) <= @fields[i].mask
+  }
+
+  proof add_fields(@fields, aged, @one_beat, @fields.size)
+  aged + @one_beat
 }
 
 // Subtracts whole words, and looks for a field that had to borrow from the one above it.
 pub inline fn Layout.covers(self, bound: Bound, state: State) -> Bool {
+  claim if result { fate.is_within(@plates(state), @plates(bound)) }
+
+  prove if (((bound -% state) ^ bound ^ state) & (@top_bits <<% 1)) == 0 {
+    every field in @fields { field.value_in(state) <= field.value_in(bound) }
+  } by {
+    no_field_borrows(@fields, bound, state, @top_bits)
+  }
+
   (((bound -% state) ^ bound ^ state) & (@top_bits << 1)) == 0
 }
 
 // Takes the smaller of each pair of fields.
 inline fn Layout.least(self, a: u64, b: u64) -> u64 {
+  claim every i in 0..@fields.size {
+    @fields[i].value_in(result) == min(@fields[i].value_in(a), @fields[i].value_in(b))
+  }
+
+  proof compare_fields(@fields, a, b, @top_bits)
   low_difference = (a | @top_bits) - (b & ~@top_bits)
   var from_b = ((a & ~b) | (~(a ^ b) & low_difference)) & @top_bits
-  for i in 0..6 { from_b |= (from_b >> (1 << i)) & @below_top[i] }
+  for i in 0..6 {
+    invariant marks_smaller(@fields, a, b, from_b, 1 << i)
+
+    proof spread_marks(@fields, a, b, from_b, @below_top[i], 1 << i)
+    from_b |= (from_b >> (1 << i)) & @below_top[i]
+  }
+
+  proof select_fields(@fields, a, b, from_b)
   (a & ~from_b) | (b & from_b)
 }
