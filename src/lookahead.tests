@@ -59,13 +59,13 @@ test "a bound is as busy as its state, and no plate in it could have more time" 
   packing = Layout.new(timers_from(seeds, each(8, 127)))
   bound = Lookahead.new(packing).as_busy(packing.start, beats)
   for field in packing.fields {
-    needed = touches_needed(field.period, field.time_left(packing.start), beats)
+    needed = touches_due(field.period, field.time_left(packing.start), beats)
     time_left = field.time_left(bound)
-    expect time_left <= field.period and touches_needed(field.period, time_left, beats) == needed
-    expect time_left == field.period or touches_needed(field.period, time_left + 1, beats) < needed
+    expect time_left <= field.period and touches_due(field.period, time_left, beats) == needed
+    expect time_left == field.period or touches_due(field.period, time_left + 1, beats) < needed
   }
 }
 
-fn touches_needed(period: Int, time_left: Int, beats: Int) -> Int {
+fn touches_due(period: Int, time_left: Int, beats: Int) -> Int {
   if time_left > beats { 0 } else { 1 + (beats - time_left) / period }
 }

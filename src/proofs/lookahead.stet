@@ -1,0 +1,49 @@
+part of lookahead
+
+spec fn touches_up_to(beat: Int, period: Int) -> Int {
+  if beat < horizon or period < 1 { 0 } else { 1 + (beat - horizon) / period }
+}
+
+proof fn one_period_later(beat: Int, period: Int) {
+  require horizon <= beat < 2 * horizon, period >= 1
+  claim touches_up_to(beat, period) == 1 + touches_up_to(beat - min(period, horizon), period)
+}
+
+proof fn read_forecast(plate: Spin, beats: Int) {
+  require plate.time_left >= 1, plate.period >= 1, 1 <= beats <= horizon
+  claim touches_up_to(horizon - min(plate.time_left, horizon + 1) + beats, plate.period)
+    == touches_needed(plate, beats)
+
+  unfold touches_needed(plate, beats)
+}
+
+proof fn lowest_bit(bits: u32) {
+  claim if bits == 0 { not has_bit32(bits, 0) } by bits
+  claim if bits != 0 {
+    bits.trailing_zeros() < 32 and has_bit32(bits, bits.trailing_zeros())
+  } by bits
+
+  claim has_bit32(bits, 0) == (bits.trailing_zeros() == 0) by bits
+}
+
+spec fn most_time(plate: Spin, beats: Int) -> Int {
+  plate.period - max(touches_needed(plate, beats) * plate.period - beats, 0)
+}
+
+spec fn has_most_time(plate: Spin, bound: Spin, beats: Int) -> Bool {
+  bound.period == plate.period
+    and plate.time_left <= bound.time_left
+    and touches_needed(bound, beats) == touches_needed(plate, beats)
+}
+
+proof fn most_time_is_as_busy(plate: Spin, beats: Int) {
+  require 1 <= plate.time_left <= plate.period, beats >= 1
+
+  spec bound = Spin { ..plate, time_left: most_time(plate, beats) }
+  claim has_most_time(plate, bound, beats)
+
+  unfold touches_needed(plate, beats)
+  unfold touches_needed(bound, beats)
+  prove plate.time_left <= bound.time_left
+  fate.less_time_needs_more(plate, bound, beats)
+}
