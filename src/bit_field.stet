@@ -236,3 +236,16 @@ pub proof fn top_moves_down(word: u64, from: Int, shift: Int, width: Int) {
   prove kept >> width <= ones(shift) by bits
   nothing_above(kept >> width, shift, shift, width)
 }
+
+pub proof fn highest_bit(bits: u32) {
+  claim if bits != 0 {
+    1 <= bits.bit_width() <= 32 and has_bit32(bits, bits.bit_width() - 1)
+  } by bits
+}
+
+pub proof fn clear_bit(bits: u32, cleared: Int) {
+  require 0 <= cleared < 32
+  claim every k in 0..32 {
+    has_bit32(bits & ~(u32(1) << cleared), k) == (k != cleared and has_bit32(bits, k))
+  } by bits
+}

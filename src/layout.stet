@@ -68,7 +68,7 @@ pub type Layout {
   below_top: [u64; 6] = [0; 6],
 }
   claim are_adjacent(@fields) and are_groups_of(@groups, @fields)
-  claim have_masks(@fields, @one_beat, @top_bits, @below_top)
+  claim have_masks(@fields, @one_beat, @top_bits, @below_top) and @top_bits <= ones(state_bits)
   claim every field in @fields { field.value_in(@fresh) == field.period }
 
 // What a word says about each plate.

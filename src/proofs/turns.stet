@@ -57,3 +57,238 @@ pub spec fn is_before_turn(
           }
     }
 }
+
+// Every plate is up, and equal plates that are side by side have the more urgent one first.
+pub spec fn is_position(plates: [Spin]) -> Bool {
+  every i in 0..plates.size {
+    1 <= plates[i].time_left <= plates[i].period
+      and (i == 0
+        or plates[i - 1].period != plates[i].period
+        or plates[i - 1].time_left <= plates[i].time_left)
+  }
+}
+
+// These plates have one period, which those on either side don't.
+pub spec fn is_queue(plates: [Spin], first: Int, size: Int) -> Bool {
+  0 <= first < first + size <= plates.size
+    and (every i in first..first + size { plates[i].period == plates[first].period })
+    and (first == 0 or plates[first - 1].period != plates[first].period)
+    and (first + size == plates.size or plates[first + size].period != plates[first].period)
+}
+
+spec data Position { plates: List<Spin> }
+
+// Every position within the bound is doomed.
+pub spec fn is_dead(bound: [Spin]) -> Bool {
+  opaque
+
+  every position: Position {
+    if is_position(position.plates) and is_within(position.plates, bound) {
+      is_doomed(position.plates)
+    }
+  }
+}
+
+// Every position within the bound is doomed after this touch.
+pub spec fn touch_fails(bound: [Spin], touched: Int) -> Bool {
+  opaque
+
+  every position: Position {
+    if is_position(position.plates) and is_within(position.plates, bound) {
+      is_doomed(after_touch(position.plates, touched))
+    }
+  }
+}
+
+pub proof fn dead_is_doomed(bound: [Spin], plates: [Spin]) {
+  require is_dead(bound), is_position(plates), is_within(plates, bound)
+  claim is_doomed(plates)
+
+  unfold is_dead(bound)
+  position = Position { plates }
+  prove is_position(position.plates) and is_within(position.plates, bound)
+}
+
+proof fn failed_touch_is_doomed(bound: [Spin], plates: [Spin], touched: Int) {
+  require touch_fails(bound, touched), is_position(plates), is_within(plates, bound)
+  claim is_doomed(after_touch(plates, touched))
+
+  unfold touch_fails(bound, touched)
+  position = Position { plates }
+  prove is_position(position.plates) and is_within(position.plates, bound)
+}
+
+pub proof fn fallen_is_dead(bound: [Spin]) {
+  require not is_up(bound)
+  claim is_dead(bound)
+}
+
+pub proof fn less_time_is_doomed(easy: [Spin], hard: [Spin]) {
+  require is_within(hard, easy), is_within_periods(hard), is_doomed(easy)
+  claim is_doomed(hard)
+
+  harder_is_doomed(easy, hard, range_list(0, hard.size))
+}
+
+pub proof fn overbooked_is_dead(bound: [Spin], beats: Int) {
+  require beats >= 0, demand(bound, beats) > beats
+  claim is_dead(bound)
+
+  overbooked_is_doomed(bound, beats)
+  prove every position: Position {
+    if is_position(position.plates) and is_within(position.plates, bound) {
+      is_doomed(position.plates)
+    }
+  } by {
+    less_time_is_doomed(bound, position.plates)
+  }
+}
+
+pub proof fn wasted_beat_fails(bound: [Spin], touched: Int, beats: Int) {
+  require is_up(bound), 0 <= touched < bound.size, beats >= 1
+  require demand(bound, beats) >= beats, touches_needed(bound[touched], beats) == 0
+  claim touch_fails(bound, touched)
+
+  wasted_beat_is_doomed(bound, touched, beats)
+  prove every position: Position {
+    if is_position(position.plates) and is_within(position.plates, bound) {
+      is_doomed(after_touch(position.plates, touched))
+    }
+  } by {
+    less_time_is_doomed(after_touch(bound, touched), after_touch(position.plates, touched))
+  }
+}
+
+pub proof fn narrower_fails(bound: [Spin], narrower: [Spin], touched: Int) {
+  require touch_fails(bound, touched), is_within(narrower, bound)
+  claim touch_fails(narrower, touched)
+
+  prove every position: Position {
+    if is_position(position.plates) and is_within(position.plates, narrower) {
+      is_doomed(after_touch(position.plates, touched))
+    }
+  } by {
+    failed_touch_is_doomed(bound, position.plates, touched)
+  }
+}
+
+// Where the plate at each place came from, in a turn.
+pub spec fn place_before_turn(first: Int, size: Int, i: Int) -> Int {
+  if i == first + size - 1 { first } else if first <= i < first + size { i + 1 } else { i }
+}
+
+pub proof fn turn_keeps_position(plates: [Spin], first: Int, size: Int) {
+  require is_position(plates), is_queue(plates, first, size), is_up(after_touch(plates, first))
+  claim is_position(after_turn(plates, first, size))
+
+  prove every i in 0..plates.size {
+    after_turn(plates, first, size)[i].time_left
+      == after_touch(plates, first)[place_before_turn(first, size, i)].time_left
+  }
+}
+
+proof fn turn_is_a_touch(plates: [Spin], first: Int, size: Int) {
+  require is_within_periods(plates),
+    is_queue(plates, first, size),
+    is_doomed(after_turn(plates, first, size))
+  claim is_doomed(after_touch(plates, first))
+
+  places = range_list(0, plates.size).map(i => place_before_turn(first, size, i))
+  harder_is_doomed(after_turn(plates, first, size), after_touch(plates, first), places)
+}
+
+// A dead bound after a turn makes that turn fail in the bound before it.
+pub proof fn turn_fails(
+  plates: [Spin],
+  bound: [Spin],
+  next: [Spin],
+  narrower: [Spin],
+  first: Int,
+  size: Int,
+) {
+  require is_queue(plates, first, size),
+    is_within(plates, bound),
+    is_within(after_turn(plates, first, size), next)
+  require is_dead(next), is_before_turn(narrower, bound, next, first, size)
+  claim is_within(plates, narrower) and is_within(narrower, bound)
+  claim touch_fails(narrower, first)
+
+  turned = after_turn(plates, first, size)
+  prove every i in 0..plates.size { plates[i].time_left <= narrower[i].time_left } by {
+    if first < i < first + size {
+      prove turned[i - 1].time_left == plates[i].time_left - 1
+    } else if i != first {
+      prove turned[i].time_left == plates[i].time_left - 1
+    }
+  }
+
+  prove every i in 0..plates.size {
+    next[i].period == plates[i].period and narrower[i].period == plates[i].period
+  } by {
+    prove turned[i].period == plates[i].period
+  }
+
+  prove next[first + size - 1].time_left
+    >= turned[first + size - 1].time_left
+    == plates[first].period
+  prove every position: Position {
+    if is_position(position.plates) and is_within(position.plates, narrower) {
+      is_doomed(after_touch(position.plates, first))
+    }
+  } by {
+    own = position.plates
+    if is_up(after_touch(own, first)) {
+      prove is_queue(own, first, size)
+      turn_keeps_position(own, first, size)
+      prove is_within(after_turn(own, first, size), next)
+      dead_is_doomed(next, after_turn(own, first, size))
+      turn_is_a_touch(own, first, size)
+    } else {
+      fallen_is_doomed(after_touch(own, first))
+    }
+  }
+}
+
+proof fn queue_is_in_order(plates: [Spin], first: Int, size: Int, later: Int) {
+  require is_position(plates), is_queue(plates, first, size), first <= later < first + size
+  decreases later
+  claim plates[first].time_left <= plates[later].time_left
+
+  if later > first { queue_is_in_order(plates, first, size, later - 1) }
+}
+
+// It never helps to touch any but the most urgent of some equal plates.
+pub proof fn equal_plate_fails(bound: [Spin], first: Int, size: Int, touched: Int) {
+  require is_queue(bound, first, size), first <= touched < first + size, touch_fails(bound, first)
+  claim touch_fails(bound, touched)
+
+  places = range_list(0, bound.size)
+    .map(i => if i == first { touched } else if i == touched { first } else { i })
+  prove every position: Position {
+    if is_position(position.plates) and is_within(position.plates, bound) {
+      is_doomed(after_touch(position.plates, touched))
+    }
+  } by {
+    own = position.plates
+    failed_touch_is_doomed(bound, own, first)
+    queue_is_in_order(own, first, size, touched)
+    harder_is_doomed(after_touch(own, first), after_touch(own, touched), places)
+  }
+}
+
+pub proof fn every_touch_fails(bound: [Spin]) {
+  require bound.size > 0, every touched in 0..bound.size { touch_fails(bound, touched) }
+  claim is_dead(bound)
+
+  prove every position: Position {
+    if is_position(position.plates) and is_within(position.plates, bound) {
+      is_doomed(position.plates)
+    }
+  } by {
+    prove every touched in 0..bound.size { is_doomed(after_touch(position.plates, touched)) } by {
+      failed_touch_is_doomed(bound, position.plates, touched)
+    }
+
+    every_touch_is_doomed(position.plates)
+  }
+}
