@@ -249,3 +249,17 @@ pub proof fn clear_bit(bits: u32, cleared: Int) {
     has_bit32(bits & ~(u32(1) << cleared), k) == (k != cleared and has_bit32(bits, k))
   } by bits
 }
+
+pub proof fn write_bit(bits: u32, at: Int, bit: Int) {
+  require 0 <= at < 32, 0 <= bit <= 1
+  claim every k in 0..32 {
+    has_bit32(bits | (u32(bit) << at), k) == (has_bit32(bits, k) or (k == at and bit == 1))
+  } by bits
+}
+
+pub proof fn flip_bit(bits: u32, at: Int) {
+  require 0 <= at < 32
+  claim every k in 0..32 {
+    has_bit32(bits ^ (u32(1) << at), k) == (has_bit32(bits, k) != (k == at))
+  } by bits
+}

@@ -5,8 +5,12 @@
 // A move fails for a reason that would hold with more time left, too. So a state that dies leaves a
 // bound, within which all of its moves fail, and no state that the bound covers is searched. Only
 // dead states are skipped, so the cycle is the one that a search of every state would find.
+part proofs/search
+
 import ./act { Plate }
+import ./bit_field
 import ./dead_ends { DeadEnds }
+import ./fate { Spin }
 import ./layout { Bound, Group, GroupId, Layout, State, Timer }
 import ./lookahead { Lookahead, Outlook }
 import ./pile { Pile }
@@ -75,6 +79,11 @@ inline fn Trail.peak_bytes(self) -> Int {
 // Returns false if one more state could pass the limit. Bounds can be learned again, so it forgets
 // them before it gives up.
 inline fn Trail.make_room(edit self, max_bytes: Size) -> Bool {
+  claim identical(@path, old @path)
+  claim every packing: Layout {
+    if (old @dead).are_dead(packing) { @dead.are_dead(packing) }
+  }
+
   if @peak_bytes() <= max_bytes { return true }
 
   @dead = DeadEnds.new()
@@ -84,47 +93,79 @@ inline fn Trail.make_room(edit self, max_bytes: Size) -> Bool {
 // The timers have to be as `Layout.new` and `Recency.new` ask. A plan's plates are positions among
 // them.
 pub simd fn run(timers: [Timer], max_bytes: Size) -> Search {
+  proved require timers.size > 0 and fate.is_position(layout.spins(timers))
+  claim if result.outcome is :exhausted { fate.is_doomed(layout.spins(timers)) }
+
   packing = Layout.new(timers)
   ahead = Lookahead.new(packing)
   slowest = packing.groups.size - 1
 
+  at_start = ahead.outlook(packing.start)
+  if at_start is :overbooked(beats) {
+    proof fate.overbooked_is_doomed(packing.plates(packing.start), beats)
+    return Search { outcome: :exhausted, states: 1 }
+  }
+
   var trail = Trail.new(timers.size), depth: Size = 0, states: Size = 1
-  var step =
-    enter(packing, ahead, packing.start, Recency.new(packing), ahead.outlook(packing.start))
+  var step = enter(packing, ahead, packing.start, Recency.new(packing), at_start)
 
   loop {
+    invariant is_sound(packing, step, none) and trail.dead.are_dead(packing)
+    invariant is_path(packing, trail.path, depth, step.state, step.touched())
+
     while step.untried == 0 {
-      if depth == 0 { return Search { outcome: :exhausted, states } }
+      invariant is_sound(packing, step, none) and trail.dead.are_dead(packing)
+      invariant is_path(packing, trail.path, depth, step.state, step.touched())
+
+      proof all_moves_fail(packing, step)
+      if depth == 0 {
+        proof path_is_empty(packing, trail.path, step.state, step.touched())
+        return Search { outcome: :exhausted, states }
+      }
+
       if not trail.make_room(max_bytes) { return Search { outcome: :out_of_memory, states } }
 
       trail.dead.add(packing, trail.shelf(step.order), step.bound)
       if step.touched() == slowest { trail.milestones.remove(step.state) }
 
+      proof path_shrinks(packing, trail.path, depth, step.state, step.touched())
       depth -= 1
       failed = replace(edit step, trail.path.at(depth))
-      step.bound = packing.before_touch(step.bound, failed.touched(), failed.bound)
+      step.rule_out(packing, failed.touched(), failed.bound)
     }
 
     // Any order would give the same verdict. Of those that were tried, the longest wait first gave
     // the shortest cycles.
     rank = step.untried.bit_width() - 1
+    spec whole = step
     step.untried ^= u32(1) << rank
     touched = step.order.group_at(rank)
+    proof move_is_taken(packing, whole, rank, step)
     state = packing.after_touch(step.state, touched)
     order = step.order.after_touch(rank)
 
     if trail.dead.find(packing, trail.shelf(order), state) is some(bound) {
-      step.bound = packing.before_touch(step.bound, touched, bound)
+      prove fate.is_dead(packing.plates(bound)) by {
+        if bound == 0 { prove packing.plates(bound)[0].time_left == 0 }
+      }
+
+      step.rule_out(packing, touched, bound)
       continue
     }
 
     outlook = ahead.outlook(state)
     if outlook is :overbooked(beats) {
-      step.bound = packing.before_touch(step.bound, touched, ahead.as_busy(state, beats))
+      bound = ahead.as_busy(state, beats)
+      proof lookahead.same_demand(packing.plates(state), packing.plates(bound), beats)
+      proof fate.overbooked_is_dead(packing.plates(bound), beats)
+      step.rule_out(packing, touched, bound)
       continue
     }
 
+    spec shorter = trail.path
     trail.path.put(depth, step)
+    proof path_grows(packing, shorter, trail.path, depth, state, touched)
+    proof order_keeps_groups(packing, step.order, rank)
     depth += 1
     step = enter(packing, ahead, state, order, outlook)
 
@@ -148,6 +189,18 @@ pub simd fn run(timers: [Timer], max_bytes: Size) -> Search {
   }
 }
 
+// Narrows the bound, now that the move is known to lead within a dead one.
+inline fn Step.rule_out(edit self, packing: Layout, touched: GroupId, dead: Bound) {
+  proved require is_sound(packing, self, touched) and fate.is_dead(packing.plates(dead))
+  proved require fate.is_within(after_move(packing, @state, touched), packing.plates(dead))
+  claim is_sound(packing, self, none) and @state == old @state and @order == old @order
+
+  spec wider = self
+  proof bound_is_up(packing, self, touched)
+  @bound = packing.before_touch(@bound, touched, dead)
+  proof move_fails(packing, wider, self, touched, dead)
+}
+
 // Begins a step with the moves that counting doesn't rule out. None of them lets a plate fall.
 inline fn enter(
   packing: Layout,
@@ -156,21 +209,37 @@ inline fn enter(
   order: Recency,
   outlook: Outlook,
 ) -> Step {
+  proved require ahead.packing == packing and fate.is_position(packing.plates(state))
+  proved require lookahead.is_outlook(packing.plates(state), outlook)
+    and outlook is not :overbooked(_)
+  proved require has_all_groups(packing, order)
+  claim is_sound(packing, result, none) and result.state == state and result.order == order
+
   due_within = outlook.due_within()
   bound = if outlook is :full(beats) { ahead.as_busy(state, beats) } else { packing.fresh }
 
   var due: u32 = 0, untried: u32 = 0
   for id, group in packing.groups {
+    invariant id <= layout.plates_in(packing.groups, id)
+    invariant every k in 0..32 {
+      has_bit32(due, k) == (k < id and is_due(packing, state, k, due_within))
+    }
+
+    proof bit_field.write_bit(due, id, Int(is_due(packing, state, id, due_within)))
     due |= u32(Int(group.most_urgent.time_left(state) <= due_within)) << id
   }
 
   // A group's move goes to the one of its plates that has waited longest.
   for rank in reverse 0..packing.fields.size {
+    invariant are_picked(packing, state, order, due_within, due, untried, rank)
+
+    proof pick(packing, state, order, due_within, due, untried, rank)
     group = order.group_at(rank)
     untried |= ((due >> group) & 1) << rank
     due &= ~(u32(1) << group)
   }
 
+  proof step_begins(packing, Step { state, order, untried, bound }, outlook, due)
   Step { state, order, untried, bound }
 }
 

@@ -109,3 +109,13 @@ pub proof fn wasted_beat_is_doomed(plates: [Spin], touched: Int, beats: Int) {
   demand_after_touch(plates, touched, plates.size, beats)
   overbooked_is_doomed(after_touch(plates, touched), beats - 1)
 }
+
+pub proof fn demand_of_two(plates: [Spin], a: Int, b: Int, beats: Int) {
+  require 0 <= a < b < plates.size
+  claim demand(plates, beats) >= touches_needed(plates[a], beats) + touches_needed(plates[b], beats)
+
+  demand_of_fewer(plates, b + 1, beats)
+  demand_of_one_more(plates, b, beats)
+  demand_of_fewer(plates[..b], a + 1, beats)
+  demand_of_one_more(plates[..b], a, beats)
+}

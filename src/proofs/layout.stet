@@ -359,3 +359,24 @@ proof fn select_fields(fields: [Field], a: u64, b: u64, marks: u64) {
     bit_field.merge(a, b, marks, 0, fields[i].shift, fields[i].width())
   }
 }
+
+pub proof fn group_is_queue(packing: Layout, word: u64, id: Int) {
+  require 0 <= id < packing.groups.size
+  claim fate.is_queue(packing.plates(word), packing.groups[id].first, packing.groups[id].size)
+  claim packing.groups[id].most_urgent == packing.fields[packing.groups[id].first]
+
+  prove is_group_of(packing.groups[id], packing.fields)
+
+  if id + 1 < packing.groups.size { prove is_group_of(packing.groups[id + 1], packing.fields) }
+}
+
+pub proof fn plate_has_group(groups: [Group], count: Int, plate: Int) {
+  require 0 <= count <= groups.size, 0 <= plate < plates_in(groups, count)
+  require every id in 0..groups.size { groups[id].first == plates_in(groups, id) }
+  decreases count
+  claim any id in 0..count {
+    groups[id].first <= plate < groups[id].first + groups[id].size
+  }
+
+  if plate < groups[count - 1].first { plate_has_group(groups, count - 1, plate) }
+}

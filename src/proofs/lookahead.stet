@@ -47,3 +47,21 @@ proof fn most_time_is_as_busy(plate: Spin, beats: Int) {
   prove plate.time_left <= bound.time_left
   fate.less_time_needs_more(plate, bound, beats)
 }
+
+pub proof fn same_demand(plates: [Spin], bound: [Spin], beats: Int) {
+  require is_as_busy(plates, bound, beats)
+  claim demand(bound, beats) == demand(plates, beats)
+}
+
+// A touch that the outlook allows lets no plate fall.
+pub proof fn allowed_touch_is_safe(plates: [Spin], outlook: Outlook, touched: Int) {
+  require fate.is_position(plates), is_outlook(plates, outlook), 0 <= touched < plates.size
+  require plates[touched].time_left <= outlook.due_within()
+  claim fate.is_up(fate.after_touch(plates, touched))
+
+  prove every other in 0..plates.size { other == touched or plates[other].time_left > 1 } by {
+    if other != touched {
+      fate.demand_of_two(plates, min(other, touched), max(other, touched), 1)
+    }
+  }
+}
