@@ -1,6 +1,6 @@
 // What it means for an act to be doomed. This module is never compiled. It gives the words for the
 // other modules' claims, and knows nothing of how the solver works.
-part proofs/fate, proofs/demand, proofs/turns
+part proofs/fate, proofs/demand, proofs/turns, proofs/fewer
 
 import ./act { Period, Plate }
 
@@ -27,6 +27,14 @@ pub spec fn after_touch(plates: [Spin], touched: Int) -> List<Spin> {
   aged.with_item_at(touched, Spin { ..plates[touched], time_left: plates[touched].period })
 }
 
+pub spec fn after_touches(plates: [Spin], touches: [Plate]) -> List<Spin> {
+  claim result.size == plates.size
+  claim every i in 0..plates.size { result[i].period == plates[i].period }
+
+  last = touches.last() else return plates
+  after_touch(after_touches(plates, touches[..touches.size - 1]), last)
+}
+
 pub spec fn is_up(plates: [Spin]) -> Bool {
   every i in 0..plates.size { plates[i].time_left >= 1 }
 }
@@ -48,6 +56,27 @@ pub spec fn is_doomed(plates: [Spin]) -> Bool {
   opaque
 
   plates.size > 0 and any beats: Beats { not can_last(plates, beats.count) }
+}
+
+// These are some of `count` plates, with none twice.
+pub spec fn is_choice(chosen: [Plate], count: Int) -> Bool {
+  every j in 0..chosen.size {
+    chosen[j] < count and every i in 0..j { chosen[i] != chosen[j] }
+  }
+}
+
+pub spec fn only(plates: [Spin], chosen: [Plate]) -> List<Spin> {
+  opaque
+
+  claim result.size == chosen.size
+  claim every i in 0..chosen.size { result[i] == plate_at(plates, chosen[i]) }
+
+  chosen.map(plate => plate_at(plates, plate))
+}
+
+// Whether these plates would crash even with no others.
+pub spec fn are_doomed_alone(plates: [Spin], culprits: [Plate]) -> Bool {
+  is_choice(culprits, plates.size) and is_doomed(only(plates, culprits))
 }
 
 // The fewest touches that keep the plate up for this many beats.

@@ -1,17 +1,24 @@
 // One attempt at an act: the touches so far, and what they mean for each plate.
 import ./act { Period, Plate }
+import ./fate { Spin }
 
 pub type Performance { pub readonly periods: List<Period>, pub readonly touches: List<Plate> = [] }
 
 pub fn Performance.new(take periods: List<Period>) -> Performance { Performance { periods } }
 
+// Where the touches have left each plate.
+pub spec fn Performance.plates(self) -> List<Spin> {
+  fate.after_touches(fate.at_start(@periods), @touches)
+}
+
 // Returns within how many beats the plate needs its next touch. At 1 it needs the very next one.
 pub fn Performance.time_left(self, plate: Plate) -> Int {
   require plate < @periods.size
-  claim result <= @periods[plate]
+  claim result <= @periods[plate] and result == @plates()[plate].time_left
   claim (result <= 0) == is_neglected(@touches, plate, @periods[plate])
 
   last_touch = @touches.find_last_where(touched => touched == plate) else -1
+  proof fate.time_since_touch(fate.at_start(@periods), @touches, plate, last_touch)
   @periods[plate] - (@touches.size - 1 - last_touch)
 }
 
@@ -22,6 +29,7 @@ spec fn is_neglected(touches: [Plate], plate: Int, period: Int) -> Bool {
 }
 
 pub fn Performance.has_crashed(self) -> Bool {
+  claim result == not fate.is_up(@plates())
   claim result == any plate, period in @periods { is_neglected(@touches, plate, period) }
 
   for plate in 0..@periods.size {

@@ -1,8 +1,8 @@
 // Decides whether a performance can go on forever. Shortcuts and the search propose a plan, and
 // it's checked against the rules before anyone sees it.
 import ./act { Period, Plate }
-import ./fate { Spin, is_doomed }
-import ./layout { Timer }
+import ./fate { Spin, are_doomed_alone, is_doomed }
+import ./layout { Timer, spins }
 import ./performance { Performance }
 import ./search { Plan }
 import ./shortening
@@ -27,14 +27,25 @@ pub type Limit = memory | word_size
 // `states` is how many the searches entered, in all.
 pub data Answer { verdict: Verdict, states: Int }
 
+// A verdict of doom is true of the act, and of any plates that it blames.
+pub spec fn is_right_about_doom(verdict: Verdict, plates: [Spin]) -> Bool {
+  match verdict {
+    :doomed(:overloaded) => is_doomed(plates)
+    :doomed(:exhausted(culprits)) => is_doomed(plates) and are_doomed_alone(plates, culprits)
+    :endless(_) | :undecided(_) => true
+  }
+}
+
 pub fn solve(performance: Performance, max_bytes: Size) -> Answer {
   require not performance.has_crashed()
   claim if result.verdict is :endless(plan) { act.lasts_forever(performance.periods, plan.routine) }
+  claim is_right_about_doom(result.verdict, performance.plates())
 
   timers = List.filled_by(performance.periods.size, plate => {
     Timer { period: performance.periods[plate], time_left: performance.time_left(plate) }
   })
 
+  prove spins(timers) == performance.plates()
   var solver = Solver { max_bytes }
   var verdict = solver.decide(timers)
   if edit verdict is :endless(plan) { shorten(performance.periods, timers, edit plan) }
@@ -71,9 +82,15 @@ fn reaches_routine(timers: [Timer], plan: Plan) -> Bool {
 type Solver { max_bytes: Size, states: Int = 0 }
 
 fn Solver.decide(edit self, timers: [Timer]) -> Verdict {
+  claim is_right_about_doom(result, spins(timers))
+
   if is_overloaded(timers) { return :doomed(:overloaded) }
   if along_the_row(timers) is some(plan) { return :endless(plan) }
-  if @search_fewer_plates(timers) is some(culprits) { return :doomed(:exhausted(culprits)) }
+  if @search_fewer_plates(timers) is some(culprits) {
+    proof fate.culprits_doom_all(spins(timers), culprits)
+    return :doomed(:exhausted(culprits))
+  }
+
   if @search_shorter_periods(timers) is some(plan) { return :endless(plan) }
   if not layout.fits(timers) { return :undecided(:word_size) }
 
@@ -82,6 +99,8 @@ fn Solver.decide(edit self, timers: [Timer]) -> Verdict {
 
 // An easy act only needs each plate to be touched in turn, however many there are.
 fn along_the_row(timers: [Timer]) -> Plan? {
+  claim result is not none or timers.size > 0
+
   routine = all_plates(timers).sorted_by(plate => timers[plate].time_left)
   for beat, plate in routine {
     if timers[plate].period < timers.size or timers[plate].time_left <= beat { return none }
@@ -94,20 +113,23 @@ fn along_the_row(timers: [Timer]) -> Plan? {
 // the slow ones' times needn't multiply the states. Returns those few, which are all of the plates
 // if `prospect` dooms the whole act.
 fn Solver.search_fewer_plates(edit self, timers: [Timer]) -> List<Plate>? {
+  claim if result is some(culprits) { are_doomed_alone(spins(timers), culprits) }
+
   plates = by_period(timers)
   sorted = plates.map(plate => timers[plate])
   is_at_start = timers.all(timer => timer.time_left == timer.period)
   for count in 2..=plates.size {
     if not layout.fits(sorted[..count]) { break }
+    prove spins(sorted[..count]) == fate.only(spins(timers), plates[..count])
     match @prospect(sorted[..count]) {
-      :doomed => return plates[..count].sorted()
+      :doomed => return blame(timers, plates[..count])
       :endless => if is_at_start { continue }
       :open => {}
     }
 
     if count == plates.size { break }
     match @search(timers, plates[..count]) {
-      :doomed(_) => return plates[..count].sorted()
+      :doomed(_) => return blame(timers, plates[..count])
       :undecided(_) => break
       :endless(_) => {}
     }
@@ -122,12 +144,17 @@ type Prospect = endless | doomed | open
 
 // The timers have to be in `by_period`'s order, and to fit in a word.
 fn Solver.prospect(edit self, timers: [Timer]) -> Prospect {
+  claim if result is :doomed { is_doomed(spins(timers)) }
+  claim if result is :open { timers.size > 0 }
+
   if is_light(timers) { return :endless }
   if timers[0].period == 1 {
+    proof if timers.size > 1 { fate.no_beat_is_left(spins(timers)) }
     return if timers.size == 1 { :endless } else { :doomed }
   }
 
   others = without_fastest(timers)
+  proof if is_doomed(spins(others)) { fate.struck_doom_is_doom(spins(others), spins(timers)) }
   if is_overloaded(others) { return :doomed }
 
   var theirs = @prospect(others)
@@ -148,6 +175,8 @@ fn Solver.prospect(edit self, timers: [Timer]) -> Prospect {
 // act. The p + 1 beats from one touch of another plate to its next, both included, have at least
 // (p + 1) / fastest touches to strike out.
 fn without_fastest(timers: [Timer]) -> List<Timer> {
+  claim fate.is_without_first(spins(result), spins(timers))
+
   fastest = timers[0].period
   timers[1..].map(timer => {
     period = timer.period - Int((u64(timer.period) + 1) / u64(fastest))
@@ -158,6 +187,8 @@ fn without_fastest(timers: [Timer]) -> List<Timer> {
 // Shortening a period never makes an act easier. So a plan for the act with its periods capped
 // suits the real one, and its states are fewer and narrower. Finding none here shows nothing.
 fn Solver.search_shorter_periods(edit self, timers: [Timer]) -> Plan? {
+  proved require timers.size > 0
+
   for width in reverse 1..=capped_width {
     cap = (1 << width) - 1
     capped = timers.map(timer => Timer {
@@ -177,9 +208,9 @@ fn Solver.search_shorter_periods(edit self, timers: [Timer]) -> Plan? {
 // Whether the sum of 1 / period is above 1. Each share is rounded down, so true is always right,
 // and an act that's only just overloaded is left to the search.
 fn is_overloaded(timers: [Timer]) -> Bool {
-  claim if result { is_doomed(layout.spins(timers)) }
+  claim if result { is_doomed(spins(timers)) }
 
-  spec plates = layout.spins(timers)
+  spec plates = spins(timers)
   var spare = full_load
   for i, timer in timers {
     invariant spare + fate.demand(plates[..i], full_load) >= full_load
@@ -203,23 +234,53 @@ fn is_light(timers: [Timer]) -> Bool {
   timers.sum(timer => full_load / timer.period + 1) <= full_load / 6 * 5
 }
 
-fn all_plates(timers: [Timer]) -> List<Plate> { List.filled_by(timers.size, plate => plate) }
+fn all_plates(timers: [Timer]) -> List<Plate> {
+  claim result.size == timers.size and every i in 0..result.size { result[i] == i }
+
+  List.filled_by(timers.size, plate => plate)
+}
 
 // Returns the plates in the order that the search needs.
 fn by_period(timers: [Timer]) -> List<Plate> {
-  all_plates(timers).sorted_by(plate => (timers[plate].period, timers[plate].time_left))
+  claim result.size == timers.size and is_searchable(timers, result)
+
+  plates = all_plates(timers).sorted_by(plate => (timers[plate].period, timers[plate].time_left))
+  proof fate.reordered_choice(all_plates(timers), plates, timers.size)
+  plates
+}
+
+// No plate comes twice, and equal ones that are side by side have the more urgent first.
+spec fn is_searchable(timers: [Timer], plates: [Plate]) -> Bool {
+  fate.is_choice(plates, timers.size) and fate.is_position(fate.only(spins(timers), plates))
+}
+
+// Puts the plates of a doomed act back in the order of the row.
+fn blame(timers: [Timer], plates: [Plate]) -> List<Plate> {
+  proved require are_doomed_alone(spins(timers), plates)
+  claim are_doomed_alone(spins(timers), result) and is_doomed(spins(timers))
+
+  culprits = plates.sorted()
+  proof fate.culprits_in_any_order(spins(timers), plates, culprits)
+  proof fate.culprits_doom_all(spins(timers), culprits)
+  culprits
 }
 
 // Searches as if these were the only plates. They have to be in `by_period`'s order.
 fn Solver.search(edit self, timers: [Timer], plates: [Plate]) -> Verdict {
-  searched = search.run(plates.map(plate => timers[plate]), @max_bytes)
+  proved require plates.size > 0 and is_searchable(timers, plates)
+  claim is_right_about_doom(result, spins(timers))
+  claim if result is :doomed(_) { are_doomed_alone(spins(timers), plates) }
+
+  chosen = plates.map(plate => timers[plate])
+  prove spins(chosen) == fate.only(spins(timers), plates)
+  searched = search.run(chosen, @max_bytes)
   @states += searched.states
   match searched.outcome {
     :found(plan) => :endless(Plan {
       opening: plan.opening.map(position => plates[position]),
       routine: plan.routine.map(position => plates[position]),
     })
-    :exhausted => :doomed(:exhausted(plates.sorted()))
+    :exhausted => :doomed(:exhausted(blame(timers, plates)))
     :out_of_memory => :undecided(:memory)
   }
 }

@@ -226,3 +226,16 @@ pub proof fn routine_is_not_doomed(periods: [Period], plates: [Spin], routine: [
     }
   }
 }
+
+// `last` is the beat of the plate's last touch, or -1 if it has had none.
+pub proof fn time_since_touch(plates: [Spin], touches: [Plate], plate: Int, last: Int) {
+  require 0 <= plate < plates.size, -1 <= last < touches.size, last == -1 or touches[last] == plate
+  require every beat in last + 1..touches.size { touches[beat] != plate }
+  decreases touches.size
+  claim after_touches(plates, touches)[plate].time_left + (touches.size - 1 - last)
+    == if last == -1 { plates[plate].time_left } else { plates[plate].period }
+
+  if last < touches.size - 1 {
+    time_since_touch(plates, touches[..touches.size - 1], plate, last)
+  }
+}
