@@ -114,27 +114,12 @@ pub fn Layout.new(timers: [Timer]) -> Layout {
 
     invariant every i in 0..6 { layout.below_top[i] <= ones(shift) }
 
-    spec (fields, groups, below_top) = (layout.fields, layout.groups, layout.below_top)
+    spec (fields, below_top) = (layout.fields, layout.below_top)
     width = width_of(timer.period)
     prove shift + width <= state_bits
     field = Field { period: timer.period, shift, mask: (u64(1) << width) - 1 }
-    if position == 0 or timers[position - 1].period != timer.period {
-      layout.groups.push(Group {
-        most_urgent: field,
-        first: position,
-        size: 0,
-        width,
-        bits: 0,
-        refill: 0,
-      })
-    }
+    add_to_groups(edit layout.groups, layout.fields, field)
 
-    edit group = layout.groups[layout.groups.size - 1]
-    group.size += 1
-    group.bits |= field.mask << shift
-    group.refill = u64(timer.period) << shift
-
-    proof group_grows(groups, layout.groups, fields, field)
     proof append_field(fields, field, layout.start, u64(timer.time_left))
     proof append_field(fields, field, layout.fresh, u64(timer.period))
     proof append_field(fields, field, layout.one_beat, 1)
@@ -158,6 +143,31 @@ pub fn Layout.new(timers: [Timer]) -> Layout {
   }
 
   layout
+}
+
+// The field joins the last group if it has that group's period, and otherwise starts a new one.
+fn add_to_groups(edit groups: List<Group>, fields: [Field], field: Field) {
+  proved require are_adjacent(fields) and field.shift == end_of(fields, fields.size)
+  proved require are_groups_of(groups, fields)
+  claim are_groups_of(groups, fields + [field])
+
+  if fields.is_empty() or fields[fields.size - 1].period != field.period {
+    width = width_of(field.period)
+    groups.push(Group {
+      most_urgent: field,
+      first: fields.size,
+      size: 0,
+      width,
+      bits: 0,
+      refill: 0,
+    })
+  }
+
+  edit group = groups[groups.size - 1]
+  group.size += 1
+  group.bits |= field.mask << field.shift
+  group.refill = u64(field.period) << field.shift
+  proof group_grows(old groups, groups, fields, field)
 }
 
 // Returns the state a beat later. The group's most urgent plate leaves the bottom of the group, and
