@@ -1,6 +1,6 @@
 // What it means for an act to be doomed. This module is never compiled. It gives the words for the
 // other modules' claims, and knows nothing of how the solver works.
-part proofs/fate, proofs/demand, proofs/turns, proofs/fewer
+part proofs/fate, proofs/demand, proofs/turns, proofs/fewer, proofs/plans
 
 import ./act { Period, Plate }
 
@@ -37,6 +37,26 @@ pub spec fn after_touches(plates: [Spin], touches: [Plate]) -> List<Spin> {
 
 pub spec fn is_up(plates: [Spin]) -> Bool {
   every i in 0..plates.size { plates[i].time_left >= 1 }
+}
+
+// Whether each touch is for one of the plates, and none of them is ever down.
+pub spec fn stays_up(plates: [Spin], touches: [Plate]) -> Bool {
+  claim if result { is_up(after_touches(plates, touches)) }
+
+  last = touches.last() else return is_up(plates)
+  last < plates.size
+    and stays_up(plates, touches[..touches.size - 1])
+    and is_up(after_touches(plates, touches))
+}
+
+pub spec fn keeps_all(plates: [Spin], routine: [Plate]) -> Bool {
+  every i in 0..plates.size { act.never_drops(routine, i, plates[i].period) }
+}
+
+// Whether the opening, and then the routine forever, drop no plate. After its first lap, an endless
+// routine no longer depends on what came before it.
+pub spec fn is_plan(plates: [Spin], opening: [Plate], routine: [Plate]) -> Bool {
+  stays_up(plates, opening + routine) and keeps_all(plates, routine)
 }
 
 // Whether some choice of touches keeps every plate up for this many beats.

@@ -1,0 +1,234 @@
+// How a list of touches, a routine and a plan relate to the plates' times.
+part of fate
+
+pub proof fn stays_within_periods(plates: [Spin], touches: [Plate]) {
+  require is_within_periods(plates)
+  decreases touches.size
+  claim is_within_periods(after_touches(plates, touches))
+
+  if touches.size > 0 { stays_within_periods(plates, touches[..touches.size - 1]) }
+}
+
+pub proof fn one_more_touch(plates: [Spin], touches: [Plate], touched: Plate) {
+  spec next = after_touch(after_touches(plates, touches), touched)
+  claim after_touches(plates, touches + [touched]) == next
+  claim stays_up(plates, touches + [touched])
+    == (stays_up(plates, touches) and touched < plates.size and is_up(next))
+
+  prove (touches + [touched])[..touches.size] == touches
+}
+
+pub proof fn join_touches(plates: [Spin], first: [Plate], second: [Plate]) {
+  decreases second.size
+
+  spec between = after_touches(plates, first)
+  claim after_touches(plates, first + second) == after_touches(between, second)
+  claim stays_up(plates, first + second) == (stays_up(plates, first) and stays_up(between, second))
+
+  if second.size == 0 {
+    prove first + second == first
+  } else {
+    (earlier, last) = (second[..second.size - 1], second[second.size - 1])
+    join_touches(plates, first, earlier)
+    one_more_touch(plates, first + earlier, last)
+    one_more_touch(after_touches(plates, first), earlier, last)
+    prove first + earlier + [last] == first + second and earlier + [last] == second
+  }
+}
+
+pub proof fn split_touches(plates: [Spin], touches: [Plate], count: Int) {
+  require stays_up(plates, touches), 0 <= count <= touches.size
+  claim stays_up(plates, touches[..count])
+    and stays_up(after_touches(plates, touches[..count]), touches[count..])
+
+  join_touches(plates, touches[..count], touches[count..])
+  prove touches[..count] + touches[count..] == touches
+}
+
+pub proof fn next_touch(plates: [Spin], touches: [Plate], count: Int) {
+  require 0 <= count < touches.size
+
+  spec next = after_touch(after_touches(plates, touches[..count]), touches[count])
+  claim after_touches(plates, touches[..count + 1]) == next
+  claim stays_up(plates, touches[..count + 1])
+    == (stays_up(plates, touches[..count]) and touches[count] < plates.size and is_up(next))
+  claim if stays_up(plates, touches) { stays_up(plates, touches[..count + 1]) }
+
+  one_more_touch(plates, touches[..count], touches[count])
+  prove touches[..count] + [touches[count]] == touches[..count + 1]
+  if stays_up(plates, touches) { split_touches(plates, touches, count + 1) }
+}
+
+// A plate that stays up until the beat of its touch had more time left than that.
+proof fn waited_for_touch(plates: [Spin], touches: [Plate], plate: Int, beat: Int) {
+  require stays_up(plates, touches), 0 <= plate < plates.size, 0 <= beat < touches.size
+  require every earlier in 0..beat { touches[earlier] != plate }
+  claim beat < plates[plate].time_left
+
+  split_touches(plates, touches, beat)
+  time_since_touch(plates, touches[..beat], plate, -1)
+  prove after_touches(plates, touches[..beat])[plate].time_left >= 1
+}
+
+pub proof fn first_lap_is_in_time(plates: [Spin], routine: [Plate]) {
+  require stays_up(plates, routine), keeps_all(plates, routine)
+  claim is_in_time(plates, routine, 0)
+
+  prove every i in 0..plates.size { act.is_touched(routine, i, 0, plates[i].time_left) } by {
+    prove act.is_touched(routine, i, 0, plates[i].period)
+    prove any beat in 0..routine.size { routine[beat] == i }
+    first = routine.find_where(touched => touched == i) else 0
+    waited_for_touch(plates, routine, i, first)
+    prove routine[first % routine.size] == i
+  }
+}
+
+// The touches are what the routine makes when it's repeated from `start`.
+pub spec fn is_replay(touches: [Plate], routine: [Plate], start: Int) -> Bool {
+  routine.size > 0
+    and start >= 0
+    and every beat in 0..touches.size { touches[beat] == routine[(start + beat) % routine.size] }
+}
+
+pub spec fn are_in_range(touches: [Plate], count: Int) -> Bool {
+  every beat in 0..touches.size { touches[beat] < count }
+}
+
+pub proof fn touches_are_in_range(plates: [Spin], touches: [Plate]) {
+  require stays_up(plates, touches)
+  decreases touches.size
+  claim are_in_range(touches, plates.size)
+
+  if touches.size > 0 { touches_are_in_range(plates, touches[..touches.size - 1]) }
+}
+
+pub proof fn replay_stays_up(plates: [Spin], routine: [Plate], touches: [Plate]) {
+  require is_in_time(plates, routine, 0),
+    keeps_all(plates, routine),
+    are_in_range(routine, plates.size)
+  require is_replay(touches, routine, 0), touches.size <= 1 << 50
+  decreases touches.size
+  claim stays_up(plates, touches)
+    and is_in_time(after_touches(plates, touches), routine, touches.size)
+
+  if touches.size > 0 {
+    beat = touches.size - 1
+    replay_stays_up(plates, routine, touches[..beat])
+    (was, now) = (after_touches(plates, touches[..beat]), after_touches(plates, touches))
+    prove now == after_touch(was, routine[beat % routine.size])
+    prove every i in 0..plates.size { act.is_touched(routine, i, beat + 1, now[i].time_left) } by {
+      prove act.never_drops(routine, i, plates[i].period)
+      prove act.is_touched(routine, i, beat, was[i].time_left)
+      if i == routine[beat % routine.size] {
+        prove act.is_touched(routine, i, beat + 1, plates[i].period)
+      }
+    }
+  }
+
+  prove is_up(after_touches(plates, touches))
+}
+
+proof fn cycle_is_in_time(plates: [Spin], routine: [Plate], plate: Int, start: Int) {
+  require stays_up(plates, routine), after_touches(plates, routine) == plates
+  require 0 <= plate < plates.size, 0 <= start < routine.size
+
+  spec time_left = after_touches(plates, routine[..start])[plate].time_left
+
+  decreases time_left
+
+  claim act.is_touched(routine, plate, start, time_left)
+
+  split_touches(plates, routine, start)
+  next_touch(plates, routine, start)
+  prove time_left >= 1
+  if routine[start] == plate {
+    prove routine[start % routine.size] == plate
+  } else {
+    following = (start + 1) % routine.size
+    prove after_touches(plates, routine[..following])
+        == after_touches(plates, routine[..start + 1]) by {
+      if start + 1 == routine.size {
+        prove routine[..start + 1] == routine and following == 0
+      } else {
+        prove following == start + 1
+      }
+    }
+
+    cycle_is_in_time(plates, routine, plate, following)
+    act.laps_are_alike(routine, plate, start + 1, time_left - 1)
+  }
+}
+
+// Touches that drop nothing, and end where they began, are an endless routine.
+pub proof fn cycle_keeps_all(plates: [Spin], routine: [Plate]) {
+  require routine.size > 0,
+    stays_up(plates, routine),
+    after_touches(plates, routine) == plates,
+    is_within_periods(plates)
+  claim keeps_all(plates, routine)
+
+  prove every i in 0..plates.size {
+    every start: Int {
+      if start >= 0 { act.is_touched(routine, i, start, plates[i].period) }
+    }
+  } by {
+    cycle_is_in_time(plates, routine, i, start % routine.size)
+    stays_within_periods(plates, routine[..start % routine.size])
+    prove act.is_touched(routine, i, start % routine.size, plates[i].period)
+    act.laps_are_alike(routine, i, start, plates[i].period)
+  }
+}
+
+proof fn doom_outlasts(plates: [Spin], touches: [Plate]) {
+  require is_doomed(plates), stays_up(plates, touches)
+  decreases touches.size
+  claim is_doomed(after_touches(plates, touches))
+
+  if touches.size > 0 {
+    earlier = touches[..touches.size - 1]
+    doom_outlasts(plates, earlier)
+    doom_stays(after_touches(plates, earlier), touches[touches.size - 1])
+  }
+}
+
+// No position on the way to a plan's routine, or in its first lap, is doomed.
+pub proof fn plan_is_not_doomed(
+  periods: [Period],
+  plates: [Spin],
+  opening: [Plate],
+  routine: [Plate],
+  beats: Int,
+) {
+  require has_periods(plates, periods), is_within_periods(plates), is_plan(plates, opening, routine)
+  require 0 < routine.size <= 1 << 48, 0 <= beats <= opening.size + routine.size
+  claim not is_doomed(after_touches(plates, (opening + routine)[..beats]))
+
+  touches = opening + routine
+  join_touches(plates, opening, routine)
+  (lap, after_lap) = (after_touches(plates, opening), after_touches(plates, touches))
+  first_lap_is_in_time(lap, routine)
+  touches_are_in_range(lap, routine)
+  replay_stays_up(lap, routine, routine)
+  prove every i in 0..plates.size { act.is_touched(routine, i, 0, after_lap[i].time_left) } by {
+    act.laps_are_alike(routine, i, routine.size, after_lap[i].time_left)
+  }
+
+  stays_within_periods(plates, touches)
+  routine_is_not_doomed(periods, after_lap, routine)
+
+  split_touches(plates, touches, beats)
+  join_touches(plates, touches[..beats], touches[beats..])
+  prove touches[..beats] + touches[beats..] == touches
+  if is_doomed(after_touches(plates, touches[..beats])) {
+    doom_outlasts(after_touches(plates, touches[..beats]), touches[beats..])
+  }
+}
+
+pub proof fn plan_has_routine(plates: [Spin], opening: [Plate], routine: [Plate]) {
+  require is_plan(plates, opening, routine)
+  claim (routine.size > 0) == (plates.size > 0)
+
+  touches_are_in_range(plates, opening + routine)
+  if plates.size > 0 { prove act.is_touched(routine, 0, 0, plates[0].period) }
+  if routine.size > 0 { prove (opening + routine)[opening.size] < plates.size }
+}
