@@ -263,3 +263,16 @@ pub proof fn flip_bit(bits: u32, at: Int) {
     has_bit32(bits ^ (u32(1) << at), k) == (has_bit32(bits, k) != (k == at))
   } by bits
 }
+
+pub proof fn lowest_bit(bits: u32) {
+  claim if bits == 0 { not has_bit32(bits, 0) } by bits
+  claim if bits != 0 {
+    bits.trailing_zeros() < 32 and has_bit32(bits, bits.trailing_zeros())
+  } by bits
+
+  claim has_bit32(bits, 0) == (bits.trailing_zeros() == 0) by bits
+}
+
+pub proof fn common_bits(a: u32, b: u32) {
+  claim every k in 0..32 { has_bit32(a & b, k) == (has_bit32(a, k) and has_bit32(b, k)) } by bits
+}

@@ -102,7 +102,7 @@ pub inline fn Lookahead.outlook(self, state: State) -> Outlook {
     overbooked |= if needed[i] > u8(i + 1) { u32(1) << i } else { 0 }
   }
 
-  proof lowest_bit(overbooked)
+  proof bit_field.lowest_bit(overbooked)
   if overbooked != 0 { return :overbooked(overbooked.trailing_zeros() + 1) }
 
   for i in 0..horizon {
@@ -112,7 +112,7 @@ pub inline fn Lookahead.outlook(self, state: State) -> Outlook {
     full |= if needed[i] == u8(i + 1) { u32(1) << i } else { 0 }
   }
 
-  proof lowest_bit(full)
+  proof bit_field.lowest_bit(full)
   if full == 0 { :spare } else { :full(full.trailing_zeros() + 1) }
 }
 

@@ -17,15 +17,6 @@ proof fn read_forecast(plate: Spin, beats: Int) {
   unfold touches_needed(plate, beats)
 }
 
-proof fn lowest_bit(bits: u32) {
-  claim if bits == 0 { not has_bit32(bits, 0) } by bits
-  claim if bits != 0 {
-    bits.trailing_zeros() < 32 and has_bit32(bits, bits.trailing_zeros())
-  } by bits
-
-  claim has_bit32(bits, 0) == (bits.trailing_zeros() == 0) by bits
-}
-
 spec fn most_time(plate: Spin, beats: Int) -> Int {
   plate.period - max(touches_needed(plate, beats) * plate.period - beats, 0)
 }
