@@ -5,7 +5,7 @@
 // A move fails for a reason that would hold with more time left, too. So a state that dies leaves a
 // bound, within which all of its moves fail, and no state that the bound covers is searched. Only
 // dead states are skipped, so the cycle is the one that a search of every state would find.
-part proofs/search
+part proofs/search, proofs/unroll
 
 import ./act { Plate }
 import ./bit_field
@@ -21,6 +21,8 @@ import ./word_map { WordMap }
 pub data Plan { opening: List<Plate>, routine: List<Plate> }
 
 pub fn Plan.first_touch(self) -> Plate { @opening.first() else @routine[0] }
+
+pub spec fn Plan.suits(self, plates: [Spin]) -> Bool { fate.is_plan(plates, @opening, @routine) }
 
 pub type Outcome = found(Plan) | exhausted | out_of_memory
 
@@ -95,6 +97,7 @@ inline fn Trail.make_room(edit self, max_bytes: Size) -> Bool {
 pub simd fn run(timers: [Timer], max_bytes: Size) -> Search {
   proved require timers.size > 0 and fate.is_position(layout.spins(timers))
   claim if result.outcome is :exhausted { fate.is_doomed(layout.spins(timers)) }
+  claim if result.outcome is :found(plan) { plan.suits(layout.spins(timers)) }
 
   packing = Layout.new(timers)
   ahead = Lookahead.new(packing)
@@ -174,11 +177,16 @@ pub simd fn run(timers: [Timer], max_bytes: Size) -> Search {
     }
 
     if touched == slowest {
-      if trail.milestones.get(state) is some(earlier) {
+      // The table only proposes a depth, so no plan rests on its being right.
+      if trail.milestones.get(state) is some(earlier)
+          and earlier < depth
+          and trail.path.at(earlier).state == state {
+        spec unfinished = trail.path
         trail.path.put(depth, step)
+        proof path_is_walk(packing, unfinished, trail.path, depth)
         trail.dead = DeadEnds.new()  // This leaves more room for the plan.
         spare_bytes = max_bytes - trail.peak_bytes()
-        outcome = unroll(packing.groups, trail.path, earlier, depth - earlier, spare_bytes)
+        outcome = unroll(packing, trail.path, earlier, depth - earlier, spare_bytes)
         return Search { outcome, states }
       }
 
@@ -247,37 +255,126 @@ inline fn enter(
 // group's plates take turns, so the cycle is played until each group is back at the plate that it
 // began with.
 fn unroll(
-  groups: [Group],
+  packing: Layout,
   path: Pile<Step>,
   repeated: Size,
   beats: Size,
   spare_bytes: Int,
 ) -> Outcome {
+  proved require beats > 0 and is_walk(packing, path, repeated + beats)
+  proved require path.item(repeated).state == path.item(repeated + beats).state
+  claim result is not :exhausted
+  claim if result is :found(plan) { plan.suits(packing.plates(packing.start)) }
+
   // The path may have come onto the cycle some way before the repeat was noticed.
   var start = repeated
-  while start > 0 and path.at(start - 1).state == path.at(start - 1 + beats).state { start -= 1 }
+  while start > 0 and path.at(start - 1).state == path.at(start - 1 + beats).state {
+    invariant start <= repeated and path.item(start).state == path.item(start + beats).state
 
-  var turns = List.filled(groups.size, 0), laps = 1
-  for depth in start..start + beats { turns[path.at(depth + 1).touched()] += 1 }
-  for id, group in groups {
-    own_laps = group.size / group.size.gcd(turns[id])
-    laps = laps / laps.gcd(own_laps) * own_laps
+    start -= 1
   }
 
+  laps = laps_to_return(packing.groups, path, start, beats)
   if (start + laps * beats) * plate_bytes > spare_bytes { return :out_of_memory }
 
-  turns.fill(0)
-  opening = List.filled_by(start, beat => take_turn(groups, edit turns, path.at(beat + 1)))
-  routine = List.filled_by(laps * beats, beat => {
-    take_turn(groups, edit turns, path.at(start + beat % beats + 1))
-  })
+  var turns = List.filled(packing.groups.size, 0), opening = List<Plate>(), routine = List<Plate>()
+  opening.reserve(start)
+  routine.reserve(laps * beats)
 
+  spec at_start = packing.plates(packing.start)
+  proof walk_begins(packing, path, repeated + beats, turns)
+  take_turns(packing, path, 0, start, edit turns, edit opening, proof_only(at_start))
+
+  spec (at_cycle, earlier_turns) = (fate.after_touches(at_start, opening), turns)
+  for lap in 0..laps {
+    invariant is_played(packing, at_cycle, routine, turns, path.item(start).state)
+    invariant routine.size >= lap
+    invariant every id in 0..turns.size {
+      turns[id] == earlier_turns[id] + lap * turns_in(path, start, beats, id)
+    }
+
+    take_turns(packing, path, start, beats, edit turns, edit routine, proof_only(at_cycle))
+  }
+
+  prove every id in 0..turns.size {
+    turns[id] % packing.groups[id].size == earlier_turns[id] % packing.groups[id].size
+  } by {
+    whole_rounds(
+      earlier_turns[id],
+      laps * turns_in(path, start, beats, id),
+      packing.groups[id].size,
+    )
+  }
+
+  proof cycle_is_plan(
+    packing,
+    at_start,
+    opening,
+    routine,
+    earlier_turns,
+    turns,
+    path.item(start).state,
+  )
   :found(Plan { opening, routine })
 }
 
-fn take_turn(groups: [Group], edit turns: [Int], step: Step) -> Plate {
-  group = groups[step.touched()]
-  turn = turns[step.touched()]
-  turns[step.touched()] += 1
-  group.first + turn % group.size
+// The fewest laps of the cycle in which each group's plates all get the same number of turns.
+fn laps_to_return(groups: [Group], path: Pile<Step>, start: Size, beats: Size) -> Int {
+  proved require start + beats < path.size
+  claim result >= 1
+  claim every id in 0..groups.size {
+    groups[id].size > 0 and result * turns_in(path, start, beats, id) % groups[id].size == 0
+  }
+
+  var turns = List.filled(groups.size, 0), laps = 1
+  for beat in 0..beats {
+    invariant every id in 0..groups.size { turns[id] == turns_in(path, start, beat, id) }
+
+    turns[path.at(start + beat + 1).touched()] += 1
+  }
+
+  while any id, group in groups { laps * turns[id] % group.size != 0 } { laps += 1 }
+  laps
+}
+
+// Adds a touch for each of the path's moves in these beats. `turns` counts each group's touches,
+// and `before` is where the plates were before any of `touches`.
+fn take_turns(
+  packing: Layout,
+  path: Pile<Step>,
+  start: Size,
+  beats: Size,
+  edit turns: [Int],
+  edit touches: List<Plate>,
+  before: ProofOnly<List<Spin>>,
+) {
+  proved require is_walk(packing, path, start + beats)
+  proved require is_played(packing, before, touches, turns, path.item(start).state)
+  claim is_played(packing, before, touches, turns, path.item(start + beats).state)
+  claim touches.size == old touches.size + beats
+  claim every id in 0..turns.size {
+    turns[id] == (old turns)[id] + turns_in(path, start, beats, id)
+  }
+
+  for beat in 0..beats {
+    invariant is_played(packing, before, touches, turns, path.item(start + beat).state)
+    invariant touches.size == old touches.size + beat
+    invariant every id in 0..turns.size {
+      turns[id] == (old turns)[id] + turns_in(path, start, beat, id)
+    }
+
+    step = path.at(start + beat + 1)
+    group = packing.groups[step.touched()]
+    proof turn_is_played(
+      packing,
+      before,
+      touches,
+      turns,
+      path.item(start + beat).state,
+      step.touched(),
+      step.state,
+    )
+    touches.push(group.first + turns[step.touched()] % group.size)
+    turns[step.touched()] += 1
+  }
 }

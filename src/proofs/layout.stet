@@ -380,3 +380,11 @@ pub proof fn plate_has_group(groups: [Group], count: Int, plate: Int) {
 
   if plate < groups[count - 1].first { plate_has_group(groups, count - 1, plate) }
 }
+
+pub proof fn groups_rise(packing: Layout, low: Int, high: Int) {
+  require 0 <= low <= high <= packing.groups.size
+  decreases high
+  claim plates_in(packing.groups, low) <= plates_in(packing.groups, high)
+
+  if low < high { groups_rise(packing, low, high - 1) }
+}
