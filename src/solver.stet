@@ -1,5 +1,4 @@
-// Decides whether a performance can go on forever. Shortcuts and the search propose a plan, and
-// it's checked against the rules before anyone sees it.
+// Decides whether a performance can go on forever, by shortcuts or else by the search.
 import ./act { Period, Plate }
 import ./fate { Spin, are_doomed_alone, is_doomed }
 import ./layout { Timer, spins }
@@ -27,19 +26,20 @@ pub type Limit = memory | word_size
 // `states` is how many the searches entered, in all.
 pub data Answer { verdict: Verdict, states: Int }
 
-// A verdict of doom is true of the act, and of any plates that it blames.
-pub spec fn is_right_about_doom(verdict: Verdict, plates: [Spin]) -> Bool {
+// A plan drops no plate, and doom is true of the act and of any plates that it blames.
+pub spec fn is_right(verdict: Verdict, plates: [Spin]) -> Bool {
   match verdict {
+    :endless(plan) => plan.suits(plates)
     :doomed(:overloaded) => is_doomed(plates)
     :doomed(:exhausted(culprits)) => is_doomed(plates) and are_doomed_alone(plates, culprits)
-    :endless(_) | :undecided(_) => true
+    :undecided(_) => true
   }
 }
 
 pub fn solve(performance: Performance, max_bytes: Size) -> Answer {
   require not performance.has_crashed()
   claim if result.verdict is :endless(plan) { act.lasts_forever(performance.periods, plan.routine) }
-  claim is_right_about_doom(result.verdict, performance.plates())
+  claim is_right(result.verdict, performance.plates())
 
   timers = List.filled_by(performance.periods.size, plate => {
     Timer { period: performance.periods[plate], time_left: performance.time_left(plate) }
@@ -49,17 +49,17 @@ pub fn solve(performance: Performance, max_bytes: Size) -> Answer {
   var solver = Solver { max_bytes }
   var verdict = solver.decide(timers)
   if edit verdict is :endless(plan) { shorten(performance.periods, timers, edit plan) }
-  if verdict is :endless(plan) {
-    if not act.is_endless(performance.periods, plan.routine) { panic("a routine drops a plate") }
-    if not reaches_routine(timers, plan) { panic("an opening drops a plate") }
-  }
 
   Answer { verdict, states: solver.states }
 }
 
 // The search's first cycle often wanders, and some stretch of it is a routine by itself.
 fn shorten(periods: [Period], timers: [Timer], edit plan: Plan) {
+  proved require plan.suits(spins(timers)) and fate.has_periods(spins(timers), periods)
+  claim plan.suits(spins(timers))
+
   if shortening.shortest_stretch(periods, plan.routine) is some((start, stretch)) {
+    proof fate.stretch_is_plan(spins(timers), plan.opening, plan.routine, start, stretch)
     plan = Plan { opening: plan.opening + plan.routine[..start], routine: stretch }
   }
 
@@ -69,8 +69,17 @@ fn shorten(periods: [Period], timers: [Timer], edit plan: Plan) {
 
 // After its first lap, an endless routine no longer depends on what came before it.
 fn reaches_routine(timers: [Timer], plan: Plan) -> Bool {
+  claim if result { fate.stays_up(spins(timers), plan.opening + plan.routine) }
+
+  touches = plan.opening + plan.routine
   var times = timers.map(timer => Int(timer.time_left))
-  for touched in plan.opening + plan.routine {
+  for beat, touched in touches {
+    invariant fate.stays_up(spins(timers), touches[..beat]) and times.size == timers.size
+    invariant every i in 0..times.size {
+      times[i] == fate.after_touches(spins(timers), touches[..beat])[i].time_left
+    }
+
+    proof fate.next_touch(spins(timers), touches, beat)
     for edit time in times { time -= 1 }
     times[touched] = timers[touched].period
     if times.has(0) { return false }
@@ -82,7 +91,7 @@ fn reaches_routine(timers: [Timer], plan: Plan) -> Bool {
 type Solver { max_bytes: Size, states: Int = 0 }
 
 fn Solver.decide(edit self, timers: [Timer]) -> Verdict {
-  claim is_right_about_doom(result, spins(timers))
+  claim is_right(result, spins(timers))
 
   if is_overloaded(timers) { return :doomed(:overloaded) }
   if along_the_row(timers) is some(plan) { return :endless(plan) }
@@ -99,13 +108,15 @@ fn Solver.decide(edit self, timers: [Timer]) -> Verdict {
 
 // An easy act only needs each plate to be touched in turn, however many there are.
 fn along_the_row(timers: [Timer]) -> Plan? {
-  claim result is not none or timers.size > 0
+  claim if result is some(plan) { plan.suits(spins(timers)) } else { timers.size > 0 }
 
   routine = all_plates(timers).sorted_by(plate => timers[plate].time_left)
+  proof fate.reordered_row(all_plates(timers), routine)
   for beat, plate in routine {
     if timers[plate].period < timers.size or timers[plate].time_left <= beat { return none }
   }
 
+  proof fate.row_is_plan(spins(timers), routine)
   Plan { opening: [], routine }
 }
 
@@ -188,6 +199,7 @@ fn without_fastest(timers: [Timer]) -> List<Timer> {
 // suits the real one, and its states are fewer and narrower. Finding none here shows nothing.
 fn Solver.search_shorter_periods(edit self, timers: [Timer]) -> Plan? {
   proved require timers.size > 0
+  claim if result is some(plan) { plan.suits(spins(timers)) }
 
   for width in reverse 1..=capped_width {
     cap = (1 << width) - 1
@@ -199,6 +211,13 @@ fn Solver.search_shorter_periods(edit self, timers: [Timer]) -> Plan? {
     if not layout.fits(capped) { continue }
     if capped == timers or is_overloaded(capped) { return none }
     :endless(plan) = @search(capped, by_period(capped)) else return none
+    proof fate.more_time_keeps_plan(
+      spins(capped),
+      spins(timers),
+      all_plates(timers),
+      plan.opening,
+      plan.routine,
+    )
     return plan
   }
 
@@ -242,10 +261,10 @@ fn all_plates(timers: [Timer]) -> List<Plate> {
 
 // Returns the plates in the order that the search needs.
 fn by_period(timers: [Timer]) -> List<Plate> {
-  claim result.size == timers.size and is_searchable(timers, result)
+  claim fate.is_whole_row(result, timers.size) and is_searchable(timers, result)
 
   plates = all_plates(timers).sorted_by(plate => (timers[plate].period, timers[plate].time_left))
-  proof fate.reordered_choice(all_plates(timers), plates, timers.size)
+  proof fate.reordered_row(all_plates(timers), plates)
   plates
 }
 
@@ -268,7 +287,10 @@ fn blame(timers: [Timer], plates: [Plate]) -> List<Plate> {
 // Searches as if these were the only plates. They have to be in `by_period`'s order.
 fn Solver.search(edit self, timers: [Timer], plates: [Plate]) -> Verdict {
   proved require plates.size > 0 and is_searchable(timers, plates)
-  claim is_right_about_doom(result, spins(timers))
+  claim if result is :doomed(_) or fate.is_whole_row(plates, timers.size) {
+    is_right(result, spins(timers))
+  }
+
   claim if result is :doomed(_) { are_doomed_alone(spins(timers), plates) }
 
   chosen = plates.map(plate => timers[plate])
@@ -276,10 +298,23 @@ fn Solver.search(edit self, timers: [Timer], plates: [Plate]) -> Verdict {
   searched = search.run(chosen, @max_bytes)
   @states += searched.states
   match searched.outcome {
-    :found(plan) => :endless(Plan {
-      opening: plan.opening.map(position => plates[position]),
-      routine: plan.routine.map(position => plates[position]),
-    })
+    :found(plan) => {
+      opening = plan.opening.map(position => plates[position])
+      routine = plan.routine.map(position => plates[position])
+      proof if fate.is_whole_row(plates, timers.size) {
+        fate.plan_carries_over(
+          spins(chosen),
+          spins(timers),
+          plates,
+          plan.opening,
+          plan.routine,
+          opening,
+          routine,
+        )
+      }
+
+      :endless(Plan { opening, routine })
+    }
     :exhausted => :doomed(:exhausted(blame(timers, plates)))
     :out_of_memory => :undecided(:memory)
   }

@@ -232,3 +232,221 @@ pub proof fn plan_has_routine(plates: [Spin], opening: [Plate], routine: [Plate]
   if plates.size > 0 { prove act.is_touched(routine, 0, 0, plates[0].period) }
   if routine.size > 0 { prove (opening + routine)[opening.size] < plates.size }
 }
+
+// Plate i of `hard` is the one at `places[i]` in `easy`, which has no others and is no more
+// demanding.
+pub spec fn stands_in(hard: [Spin], easy: [Spin], places: [Plate]) -> Bool {
+  hard.size == easy.size and is_whole_row(places, easy.size) and every i in 0..hard.size {
+    hard[i].period <= easy[places[i]].period and hard[i].time_left <= easy[places[i]].time_left
+  }
+}
+
+// Each of `count` plates comes just once.
+pub spec fn is_whole_row(places: [Plate], count: Int) -> Bool {
+  places.size == count
+    and is_choice(places, count)
+    and every plate in 0..count { is_among(places, plate) }
+}
+
+pub spec fn is_among(places: [Plate], plate: Int) -> Bool {
+  any i in 0..places.size { places[i] == plate }
+}
+
+pub proof fn reordered_row(row: [Plate], reordered: [Plate]) {
+  require every i in 0..row.size { row[i] == i }, is_permutation(reordered, row)
+  claim is_whole_row(reordered, row.size)
+
+  reordered_choice(row, reordered, row.size)
+  prove every plate in 0..row.size { is_among(reordered, plate) } by {
+    prove reordered.has(row[plate])
+  }
+}
+
+pub spec fn is_renamed(renamed: [Plate], touches: [Plate], places: [Plate]) -> Bool {
+  renamed.size == touches.size and every beat in 0..touches.size {
+    touches[beat] < places.size and renamed[beat] == places[touches[beat]]
+  }
+}
+
+proof fn stand_in_is_up(hard: [Spin], easy: [Spin], places: [Plate]) {
+  require stands_in(hard, easy, places), is_up(hard)
+  claim is_up(easy)
+
+  prove every plate in 0..easy.size { easy[plate].time_left >= 1 } by {
+    prove is_among(places, plate)
+  }
+}
+
+proof fn touches_carry_over(
+  hard: [Spin],
+  easy: [Spin],
+  places: [Plate],
+  touches: [Plate],
+  renamed: [Plate],
+) {
+  require stands_in(hard, easy, places),
+    is_renamed(renamed, touches, places),
+    stays_up(hard, touches)
+  decreases touches.size
+  claim stays_up(easy, renamed)
+    and stands_in(after_touches(hard, touches), after_touches(easy, renamed), places)
+
+  if touches.size > 0 {
+    beat = touches.size - 1
+    touches_carry_over(hard, easy, places, touches[..beat], renamed[..beat])
+    prove stands_in(
+      after_touch(after_touches(hard, touches[..beat]), touches[beat]),
+      after_touch(after_touches(easy, renamed[..beat]), renamed[beat]),
+      places,
+    )
+  }
+
+  stand_in_is_up(after_touches(hard, touches), after_touches(easy, renamed), places)
+}
+
+proof fn routine_carries_over(
+  places: [Plate],
+  routine: [Plate],
+  renamed: [Plate],
+  plate: Int,
+  period: Int,
+  longer: Int,
+) {
+  require is_renamed(renamed, routine, places),
+    0 <= plate < places.size,
+    act.never_drops(routine, plate, period),
+    period <= longer
+  claim act.never_drops(renamed, places[plate], longer)
+
+  prove every start: Int {
+    if start >= 0 { act.is_touched(renamed, places[plate], start, longer) }
+  } by {
+    prove act.is_touched(routine, plate, start, period)
+    prove every beat in start..start + period {
+      if routine[beat % routine.size] == plate { renamed[beat % renamed.size] == places[plate] }
+    }
+  }
+}
+
+// Reordering the plates, or giving them more time, never spoils a plan.
+pub proof fn plan_carries_over(
+  hard: [Spin],
+  easy: [Spin],
+  places: [Plate],
+  opening: [Plate],
+  routine: [Plate],
+  new_opening: [Plate],
+  new_routine: [Plate],
+) {
+  require stands_in(hard, easy, places), is_plan(hard, opening, routine)
+  require is_renamed(new_opening, opening, places), is_renamed(new_routine, routine, places)
+  claim is_plan(easy, new_opening, new_routine)
+
+  touches_carry_over(hard, easy, places, opening + routine, new_opening + new_routine)
+  prove every i in 0..places.size {
+    act.never_drops(new_routine, places[i], easy[places[i]].period)
+  } by {
+    routine_carries_over(places, routine, new_routine, i, hard[i].period, easy[places[i]].period)
+  }
+
+  prove every plate in 0..easy.size { act.never_drops(new_routine, plate, easy[plate].period) } by {
+    prove is_among(places, plate)
+  }
+}
+
+pub proof fn plan_is_in_range(plates: [Spin], opening: [Plate], routine: [Plate]) {
+  require is_plan(plates, opening, routine)
+  claim are_in_range(opening, plates.size) and are_in_range(routine, plates.size)
+
+  join_touches(plates, opening, routine)
+  touches_are_in_range(plates, opening)
+  touches_are_in_range(after_touches(plates, opening), routine)
+}
+
+pub proof fn more_time_keeps_plan(
+  hard: [Spin],
+  easy: [Spin],
+  row: [Plate],
+  opening: [Plate],
+  routine: [Plate],
+) {
+  require is_plan(hard, opening, routine), hard.size == easy.size == row.size
+  require every i in 0..row.size {
+    row[i] == i and hard[i].period <= easy[i].period and hard[i].time_left <= easy[i].time_left
+  }
+
+  claim is_plan(easy, opening, routine)
+
+  reordered_row(row, row)
+  plan_is_in_range(hard, opening, routine)
+  plan_carries_over(hard, easy, row, opening, routine, opening, routine)
+}
+
+// The plan can move on into its routine, and repeat any endless stretch from there.
+pub proof fn stretch_is_plan(
+  plates: [Spin],
+  opening: [Plate],
+  routine: [Plate],
+  start: Int,
+  stretch: [Plate],
+) {
+  require is_plan(plates, opening, routine),
+    is_replay(stretch, routine, start),
+    keeps_all(plates, stretch)
+  require start < routine.size <= 1 << 48, stretch.size <= 1 << 48
+  claim is_plan(plates, opening + routine[..start], stretch)
+
+  lap = after_touches(plates, opening)
+  replay = routine[..start] + stretch
+  join_touches(plates, opening, routine)
+  first_lap_is_in_time(lap, routine)
+  touches_are_in_range(lap, routine)
+  prove is_replay(replay, routine, 0)
+  replay_stays_up(lap, routine, replay)
+  join_touches(plates, opening, replay)
+  prove opening + replay == opening + routine[..start] + stretch
+}
+
+proof fn lap_has_touch(routine: [Plate], beat: Int, start: Int, beats: Int) {
+  require 0 <= beat < routine.size <= beats, 0 <= start < routine.size
+  claim act.is_touched(routine, routine[beat], start, beats)
+
+  next = if beat >= start { beat } else { beat + routine.size }
+  prove routine[next % routine.size] == routine[beat]
+}
+
+// Touching each plate once a lap will do, if each can wait for its turn and then for a lap.
+pub proof fn row_is_plan(plates: [Spin], row: [Plate]) {
+  require is_whole_row(row, plates.size), row.size <= 1 << 48
+  require every beat in 0..row.size {
+    plates[row[beat]].period >= row.size and plates[row[beat]].time_left > beat
+  }
+
+  claim is_plan(plates, [], row)
+
+  prove every beat in 0..row.size {
+    every start: Int {
+      if start >= 0 {
+        act.is_touched(row, row[beat], start, plates[row[beat]].period)
+      }
+    }
+  } by {
+    lap_has_touch(row, beat, start % row.size, plates[row[beat]].period)
+    act.laps_are_alike(row, row[beat], start, plates[row[beat]].period)
+  }
+
+  prove every beat in 0..row.size {
+    act.is_touched(row, row[beat], 0, plates[row[beat]].time_left)
+  } by {
+    prove row[beat % row.size] == row[beat]
+  }
+
+  prove every plate in 0..plates.size {
+    act.never_drops(row, plate, plates[plate].period)
+      and act.is_touched(row, plate, 0, plates[plate].time_left)
+  } by {
+    prove is_among(row, plate)
+  }
+
+  if row.size > 0 { replay_stays_up(plates, row, row) }
+}
