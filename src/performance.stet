@@ -51,6 +51,7 @@ pub fn Performance.touch(edit self, plate: Plate) {
 // Returns the performance as it was after this many beats.
 pub fn Performance.after(self, beats: Size) -> Performance {
   require beats <= @touches.size
+  claim result.periods == @periods and result.touches == @touches[..beats]
 
   Performance { periods: copy @periods, touches: @touches[..beats] }
 }

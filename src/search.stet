@@ -20,7 +20,11 @@ import ./word_map { WordMap }
 // Play the opening once, and then the routine forever.
 pub data Plan { opening: List<Plate>, routine: List<Plate> }
 
-pub fn Plan.first_touch(self) -> Plate { @opening.first() else @routine[0] }
+pub fn Plan.first_touch(self) -> Plate {
+  claim (@opening + @routine).first() == result
+
+  @opening.first() else @routine[0]
+}
 
 pub spec fn Plan.suits(self, plates: [Spin]) -> Bool { fate.is_plan(plates, @opening, @routine) }
 
