@@ -1,6 +1,9 @@
 // The game's rules for one act. The player wins by playing a lap of an endless routine, or by
 // rightly calling the act doomed.
+part proofs/round
+
 import ./act { Period, Plate }
+import ./fate { is_doomed }
 import ./performance { Performance }
 import ./review { Review }
 import ./solver { Cause, Limit }
@@ -22,12 +25,32 @@ pub type Round {
   hinted: List<Plate> = [],
 }
   claim if @win is some(:routine(touches)) { act.lasts_forever(@performance.periods, touches) }
+  claim if @win is some(:called_doomed(cause)) {
+    solver.is_right(:doomed(cause), fate.at_start(@performance.periods))
+  }
+  // What the player is told is true.
+  claim if @remark is some(:no_way_on) { is_doomed(@performance.plates()) }
+  claim if @remark is some(:wrong_call) { not is_doomed(fate.at_start(@performance.periods)) }
+  claim if @remark is some(:reviewed(review)) { review.is_right(@performance) }
+  claim if @remark is some(:hint(plate)) { @hinted.first() == plate }
+  claim @hinted.is_empty() or leads_to_a_win(@performance, @hinted)
+
+// These touches drop no plate, and end with a lap of an endless routine.
+spec fn leads_to_a_win(performance: Performance, touches: [Plate]) -> Bool {
+  all = performance.touches + touches
+  fate.stays_up(performance.plates(), touches)
+    and any start in 0..all.size { act.lasts_forever(performance.periods, all[start..]) }
+}
 
 pub fn Round.new(take periods: List<Period>) -> Round {
   Round { performance: Performance.new(periods) }
 }
 
 pub fn Round.apply(edit self, action: Action, max_bytes: Size) {
+  claim @performance.periods == old @performance.periods
+  claim if action is :hint { is_hint_given(old self, self) }
+  claim if action is :touch(plate) { is_hint_followed(old self, plate, self) }
+
   @remark = none
   match action {
     :touch(plate) => @touch(plate)
@@ -43,26 +66,41 @@ pub fn Round.apply(edit self, action: Action, max_bytes: Size) {
 }
 
 fn Round.touch(edit self, plate: Plate) {
+  proved require @remark is none
+  claim @performance.periods == old @performance.periods and is_hint_followed(old self, plate, self)
+
+  proof if not @hinted.is_empty() { fate.split_touches(@performance.plates(), @hinted, 0) }
   if @win is not none or @performance.has_crashed() { return }
 
+  spec before = @performance
   @performance.touch(plate)
+  proof if @hinted.first() == plate { hint_is_taken(before, @hinted, @performance) }
   if @hinted.first() == plate { _ = @hinted.remove(0) } else { @hinted.clear() }
   if @performance.closing_routine() is some(touches) { @win = :routine(touches) }
 }
 
 fn Round.go_back_to(edit self, beats: Size) {
+  proved require @remark is none
+  claim @performance.periods == old @performance.periods
+
   @win = none
   @performance = @performance.after(beats)
   @hinted.clear()
 }
 
 fn Round.hint(edit self, max_bytes: Size) {
+  proved require @remark is none
+  claim is_hint_given(old self, self)
+
   if @win is not none or @performance.has_crashed() { return }
 
   @was_helped = true
   if @hinted.is_empty() {
     match solver.solve(@performance, max_bytes).verdict {
-      :endless(plan) => @hinted = plan.opening + plan.routine
+      :endless(plan) => {
+        proof plan_leads_to_a_win(@performance, plan.opening, plan.routine)
+        @hinted = plan.opening + plan.routine
+      }
       :doomed(_) => @remark = :no_way_on
       :undecided(limit) => @remark = :undecided(limit)
     }
@@ -73,11 +111,17 @@ fn Round.hint(edit self, max_bytes: Size) {
 
 // The call is about the act, and not about the position that the player has got it into.
 fn Round.call_doomed(edit self, max_bytes: Size) {
+  proved require @remark is none
+  claim @performance == old @performance
+
   if @win is not none { return }
 
   match solver.solve(@performance.after(0), max_bytes).verdict {
     :doomed(cause) => @win = :called_doomed(cause)
-    :endless(_) => (@remark, @was_helped) = (:wrong_call, true)
+    :endless(plan) => {
+      proof fate.doomed_has_no_routine(@performance.periods, plan.routine)
+      (@remark, @was_helped) = (:wrong_call, true)
+    }
     :undecided(limit) => @remark = :undecided(limit)
   }
 }

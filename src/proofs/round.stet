@@ -1,0 +1,77 @@
+part of round
+
+// While an act can still be saved, following the hints drops no plate and ends in a win, unless the
+// solver can't decide the first one. Nothing calls this. It's here for its claim.
+pub fn hints_win(take round: Round, max_bytes: Size) -> Bool {
+  proved require round.performance.periods.size > 0 and not is_doomed(round.performance.plates())
+  claim result
+
+  proof if not fate.is_up(round.performance.plates()) {
+    fate.fallen_is_doomed(round.performance.plates())
+  }
+
+  if round.win is not none { return true }
+  round.apply(:hint, max_bytes)
+  if round.remark is some(:undecided(_)) { return true }
+
+  hints = round.hinted.size
+  for followed in 0..hints {
+    invariant round.win is none and followed < hints and round.hinted.size == hints - followed
+    invariant not round.performance.has_crashed()
+
+    round.apply(:hint, max_bytes)
+    some(:hint(plate)) = round.remark else return false
+    round.apply(:touch(plate), max_bytes)
+    if round.performance.has_crashed() { return false }
+    if round.win is not none { return true }
+  }
+
+  false
+}
+
+// A hint keeps to the plan that it has, and is only withheld for a reason.
+spec fn is_hint_given(before: Round, after: Round) -> Bool {
+  after.performance == before.performance
+    and after.win == before.win
+    and (before.hinted.is_empty() or after.hinted == before.hinted)
+    and (before.win is not none
+      or not fate.is_up(before.performance.plates())
+      or after.performance.periods.size == 0
+      or after.remark is some(:hint(_))
+      or (before.hinted.is_empty() and after.remark is some(:no_way_on | :undecided(_))))
+}
+
+// The hinted touch drops nothing, and either wins or leaves the rest of the plan.
+spec fn is_hint_followed(before: Round, plate: Plate, after: Round) -> Bool {
+  if before.win is not none or before.hinted.first() != plate { return true }
+  fate.is_up(after.performance.plates())
+    and (after.win is some(:routine(_))
+      or (after.win is none and after.hinted.size == before.hinted.size - 1 > 0))
+}
+
+proof fn plan_leads_to_a_win(performance: Performance, opening: [Plate], routine: [Plate]) {
+  require fate.is_plan(performance.plates(), opening, routine),
+    act.lasts_forever(performance.periods, routine)
+  claim if performance.periods.size > 0 {
+    routine.size > 0 and leads_to_a_win(performance, opening + routine)
+  } else {
+    opening.size + routine.size == 0
+  }
+
+  fate.plan_has_routine(performance.plates(), opening, routine)
+  fate.plan_is_in_range(performance.plates(), opening, routine)
+  if opening.size > 0 { prove opening[0] < performance.periods.size }
+  prove (performance.touches + (opening + routine))[performance.touches.size + opening.size..]
+    == routine
+}
+
+proof fn hint_is_taken(before: Performance, hinted: [Plate], after: Performance) {
+  require hinted.size > 0, leads_to_a_win(before, hinted)
+  require after.periods == before.periods, after.touches == before.touches + [hinted[0]]
+  claim fate.is_up(after.plates()) and leads_to_a_win(after, hinted[1..])
+
+  fate.one_more_touch(fate.at_start(before.periods), before.touches, hinted[0])
+  fate.next_touch(before.plates(), hinted, 0)
+  fate.split_touches(before.plates(), hinted, 1)
+  prove after.touches + hinted[1..] == before.touches + hinted
+}
