@@ -43,7 +43,9 @@ type Step {
 inline fn Step.touched(self) -> GroupId { @order.group_at(0) }
 
 const step_bytes = 32
-const plate_bytes = 8
+
+// A touch in a plan takes a word, and up to two more while the plan is copied or put into words.
+const plate_bytes = 24
 
 // What a state counts for against the memory limit, even once its bound is replaced or forgotten.
 // Otherwise a search could go on for hours within the limit.

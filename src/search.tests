@@ -57,8 +57,8 @@ test "a routine that wouldn't fit in memory isn't written out" {
     path.put(depth, Step { state: 1, order: Recency.new(packing), untried: 0, bound: 1 })
   }
 
-  expect unroll(packing, path, 0, 1, 24) == :found(Plan { opening: [], routine: [0, 1, 2] })
-  expect unroll(packing, path, 0, 1, 23) is :out_of_memory
+  expect unroll(packing, path, 0, 1, 72) == :found(Plan { opening: [], routine: [0, 1, 2] })
+  expect unroll(packing, path, 0, 1, 71) is :out_of_memory
 }
 
 // The plan has to make the same touches as the first cycle of a search that learns no bounds.

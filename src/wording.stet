@@ -2,7 +2,16 @@
 import ./act { Period, Plate, plate_name }
 import ./solver { Answer, Cause, Limit }
 
-pub fn names(plates: [Plate]) -> Text { plates.map(plate => plate_name(plate)).join(" ") }
+// A routine can have millions of beats, and a list of their names would pass the memory limit.
+pub fn names(plates: [Plate]) -> Text {
+  var text = ""
+  for beat, plate in plates {
+    if beat > 0 { text.push(' ') }
+    text.add(plate_name(plate))
+  }
+
+  text
+}
 
 // Names the plates for a sentence, as in "A, B and C".
 pub fn listed(plates: [Plate]) -> Text {

@@ -1,0 +1,45 @@
+#!/bin/sh
+# Measures the built program's peak memory against --memory, with each thing that can fill it.
+set -eu
+
+if ! env time -f %M true 2> /dev/null; then
+  echo "it needs GNU time" > "$SKIP_FILE"
+  exit 0
+fi
+
+# Runs solve, and prints its peak in KiB. The verdict is left in `out`.
+peak_of() {
+  env time -f %M -o peak timeout 60 "$PROGRAM" solve "$@" > out || true
+  tail -n 1 peak
+}
+
+# The program's own memory, and a huge page for the allocator's rounding.
+fixed=$(($(peak_of 2 4 4) + 2048))
+
+# Takes a limit in MiB, the start of a verdict, and the periods.
+check() {
+  limit=$1 verdict=$2
+  shift 2
+  peak=$(peak_of "$@" --memory "$limit")
+  if ! grep -q "^$verdict" out || [ "$peak" -gt $((limit * 1024 + fixed)) ]; then
+    echo "solve $* --memory $limit: expected $verdict within the limit, but took $peak KiB for:"
+    cut -c 1-100 out
+    exit 1
+  fi
+}
+
+# The path.
+check 32 Undecided 3 4 4 1000000000
+check 128 Undecided 3 4 4 1000000000
+
+# The blocks of bounds, which are forgotten and learned again.
+check 16 Undecided 13 9 29 28 21 11 6 24 24 14 20 22 8 20
+check 16 Undecided 24 27 29 29 15 9 25 7 8 16 9 10 13
+
+# A plan of up to a million beats for all but the slowest plate, which once passed the limit.
+check 16 Undecided 9 10 12 12 12 20 20 20 20 7 7 124853
+check 32 Undecided 9 10 12 12 12 20 20 20 20 7 7 124853
+check 4 Undecided 16 14 14 9 9 9 9 9 10 10 43723
+
+# A long path, and then a routine to print.
+check 8 Endless 15 15 15 15 15 14 12 6 11 11 11 53145
