@@ -100,3 +100,100 @@ test "bounds don't change the answer for generated tight acts" (seeds: [(u8, u8)
 
   check_against_every_state(timers.sorted_by(timer => (timer.period, timer.time_left)))
 }
+
+// The periods and the times left of 11 to 15 plates, in 50 to 63 bits. Counting doesn't show that
+// they're doomed, and they have few enough positions for the plain search to list.
+const wide_positions: List<(List<Int>, List<Int>)> = [
+  ([4, 7, 8, 10, 12, 15, 19, 19, 36, 38, 48], [1, 3, 4, 8, 7, 11, 2, 6, 22, 32, 14]),
+  ([4, 4, 7, 12, 32, 34, 35, 38, 39, 52, 58], [2, 3, 1, 4, 12, 5, 9, 20, 17, 24, 25]),
+  ([4, 6, 11, 13, 13, 15, 20, 23, 27, 33, 50, 60], [1, 2, 3, 6, 7, 10, 4, 15, 12, 16, 27, 28]),
+  ([4, 4, 11, 13, 14, 33, 33, 34, 37, 40, 59, 61], [2, 3, 4, 5, 1, 9, 16, 20, 9, 21, 24, 32]),
+  (
+    [7, 7, 9, 12, 13, 14, 15, 19, 19, 20, 22, 23, 30],
+    [1, 2, 4, 4, 6, 11, 7, 13, 18, 5, 17, 10, 26],
+  ),
+  (
+    [5, 9, 10, 11, 13, 18, 20, 21, 21, 22, 22, 22, 26],
+    [2, 6, 4, 4, 5, 1, 11, 8, 9, 10, 16, 20, 21],
+  ),
+  (
+    [7, 10, 12, 13, 15, 15, 16, 16, 17, 18, 20, 20, 21, 28],
+    [1, 2, 7, 5, 6, 9, 10, 11, 3, 16, 13, 14, 4, 23],
+  ),
+  (
+    [11, 12, 12, 13, 13, 14, 14, 14, 14, 14, 15, 15, 26, 27],
+    [2, 8, 9, 3, 5, 1, 4, 6, 11, 12, 7, 10, 14, 27],
+  ),
+  (
+    [13, 13, 13, 13, 14, 14, 14, 14, 15, 15, 15, 15, 23, 25, 28],
+    [1, 3, 6, 9, 5, 7, 10, 11, 2, 4, 8, 12, 13, 20, 28],
+  ),
+  (
+    [13, 13, 13, 14, 14, 14, 14, 15, 15, 15, 15, 15, 15, 31, 31],
+    [2, 7, 9, 3, 4, 10, 12, 1, 5, 6, 8, 11, 13, 14, 29],
+  ),
+]
+
+fn wide_timers(periods: [Int], times: [Int]) -> List<Timer> {
+  List.filled_by(periods.size, i => Timer { period: periods[i], time_left: times[i] })
+}
+
+test "it agrees with the plain search on wide positions that are doomed" {
+  (periods, times) = wide_positions[each(0..wide_positions.size)]
+  searched = run(wide_timers(periods, times), plenty)
+  expect searched.outcome is :exhausted and searched.states > 1
+  expect not plain.can_last(periods, times)
+}
+
+test "bounds don't change the answer when one plate of a wide position gets another beat" {
+  (periods, times) = wide_positions[each(0..wide_positions.size)]
+  for plate in 0..periods.size {
+    var longer = copy times
+    longer[plate] = min(times[plate] + 1, periods[plate])
+    check_against_every_state(
+      wide_timers(periods, longer).sorted_by(timer => (timer.period, timer.time_left))
+    )
+  }
+}
+
+// Gives each plate the shortest period and the least time with which the routine keeps it up.
+fn tightest_timers(routine: [Int], plates: Size) -> List<Timer> {
+  laps = routine + routine
+  timers = List.filled_by(plates, plate => {
+    waits = List.filled_by(
+      routine.size,
+      beat => 1 + (laps[beat..].find(plate) else panic("every plate has a touch")),
+    )
+    Timer { period: waits.max() else 1, time_left: waits[0] }
+  })
+
+  timers.sorted_by(timer => (timer.period, timer.time_left))
+}
+
+// The answer is known with no search at all, so this shares no idea with the solver.
+test "a wide act that's built around a routine isn't doomed" (
+  extras: [(u8, u8); 6],
+  swaps: [u8; 6],
+) {
+  plates = each(11..=15)
+  row = List.filled_by(plates, plate => Int(plate))
+  var routine = row + row
+  for (beat, plate) in extras[..2 * (15 - plates).clamp(0, 3)] {
+    routine.insert(beat % routine.size, plate % 3)
+  }
+
+  for beat in swaps {
+    routine.swap(beat % routine.size, (Int(beat) + 1) % routine.size)
+  }
+
+  timers = tightest_timers(routine, plates)
+  if not layout.fits(timers) { return }
+
+  :found(plan) = run(timers, plenty).outcome else panic("it has a routine")
+  expect plain.survives(
+    timers.map(timer => Int(timer.period)),
+    timers.map(timer => Int(timer.time_left)),
+    plan.opening.map(plate => Int(plate)),
+    plan.routine.map(plate => Int(plate)),
+  )
+}
