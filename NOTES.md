@@ -25,4 +25,5 @@
   It's 0 if a shortcut needs no search.
 - Each state that a search enters counts as at least 16 bytes against the memory limit, even once
   its memory is reused. So the limit also bounds the time, and can be reached with memory to spare.
+- A plan counts as 24 bytes a beat against the memory limit. If it doesn't fit, the act is undecided.
 - Playing needs a terminal, and exits with 1 without one. Ctrl-C exits with 130.
