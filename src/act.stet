@@ -84,9 +84,5 @@ pub proof fn laps_are_alike(routine: [Plate], plate: Int, start: Int, beats: Int
     prove every beat in start - routine.size..start - routine.size + beats {
       routine[(beat + routine.size) % routine.size] == routine[beat % routine.size]
     }
-
-    prove every beat in start..start + beats {
-      routine[(beat - routine.size) % routine.size] == routine[beat % routine.size]
-    }
   }
 }

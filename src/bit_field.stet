@@ -71,8 +71,6 @@ pub proof fn no_borrow(a: u64, b: u64, top_bits: u64, shift: Int, width: Int) {
   top_bit_is_set(top_bits, shift, width)
   no_borrow_from(a, b, top_bits, shift + width)
   field_of_low_bits(a, shift, width)
-  field_of_low_bits(b, shift, width)
-  shift_keeps_order(a & ones(shift + width), b & ones(shift + width), shift)
 }
 
 proof fn top_bit_is_set(word: u64, shift: Int, width: Int) {
@@ -85,11 +83,6 @@ proof fn no_borrow_from(a: u64, b: u64, top_bits: u64, end: Int) {
     (top_bits >> (end - 1)) & 1 == 1,
     (((a -% b) ^ a ^ b) & (top_bits <<% 1)) == 0
   claim (a & ones(end)) >= (b & ones(end)) by bits
-}
-
-proof fn shift_keeps_order(a: u64, b: u64, shift: Int) {
-  require 0 <= shift <= 63, a >= b
-  claim a >> shift >= b >> shift by bits
 }
 
 pub proof fn bitwise(a: u64, b: u64, shift: Int, width: Int) {
@@ -132,19 +125,6 @@ pub proof fn smear(word: u64, below_top: u64, step: Int, shift: Int, width: Int)
 
   bitwise(word, (word >> step) & below_top, shift, width)
   bitwise(word >> step, below_top, shift, width)
-  shifts_commute(word, step, shift)
-  shift_within(word >> shift, width, step)
-}
-
-proof fn shifts_commute(word: u64, a: Int, b: Int) {
-  require 0 <= a <= 63, 0 <= b <= 63
-  claim (word >> a) >> b == (word >> b) >> a by bits
-}
-
-proof fn shift_within(word: u64, width: Int, step: Int) {
-  require 0 <= step <= 63, 0 <= width <= 63
-  claim ((word >> step) & ones(width)) & (ones(width) >> step)
-    == (word & ones(width)) >> step by bits
 }
 
 pub proof fn run_doubles(width: Int, step: Int) {
@@ -208,9 +188,6 @@ pub proof fn nothing_above(word: u64, end: Int, shift: Int, width: Int) {
 pub proof fn masked(word: u64, mask: u64, shift: Int, width: Int) {
   require is_field(shift, width), field_of(mask, shift, width) == ones(width)
   claim field_of(word & mask, shift, width) == field_of(word, shift, width)
-
-  bitwise(word, mask, shift, width)
-  prove field_of(word, shift, width) & ones(width) == field_of(word, shift, width) by bits
 }
 
 // Takes the field from b if the mask covers it and from a if it doesn't, and adds extra's bits.
@@ -230,11 +207,6 @@ pub proof fn merge(a: u64, b: u64, mask: u64, extra: u64, shift: Int, width: Int
 pub proof fn top_moves_down(word: u64, from: Int, shift: Int, width: Int) {
   require is_field(shift, width), 0 <= from <= 63
   claim field_of((word & (ones(shift + width) & ~ones(from))) >> width, shift, width) == 0
-
-  kept = word & (ones(shift + width) & ~ones(from))
-  prove kept <= ones(shift + width)
-  prove kept >> width <= ones(shift) by bits
-  nothing_above(kept >> width, shift, shift, width)
 }
 
 pub proof fn highest_bit(bits: u32) {

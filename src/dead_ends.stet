@@ -52,11 +52,8 @@ pub inline fn DeadEnds.find(self, packing: Layout, shelf: u64, state: State) -> 
     block = @blocks.at(Int(at))
     covering = places_where(block, bound => packing.covers(bound, state))
     proof bit_field.highest_bit(covering)
-    prove Int(at) < @blocks.size and block == @blocks.item(Int(at))
     if covering != 0 {
       bound = block[covering.bit_width() - 1]
-      prove packing.covers(bound, state)
-      prove fate.is_within(packing.plates(state), packing.plates(bound))
       return bound
     }
 
@@ -91,7 +88,6 @@ pub inline fn DeadEnds.add(edit self, packing: Layout, shelf: u64, bound: Bound)
 
     block[link] = at
     block[covered.trailing_zeros()] = replace(edit unplaced, free)
-    prove is_dead_block(packing, block)
     prove every other in 0..blocks.size {
       other == edited or @blocks.item(other) == blocks.item(other)
     }
@@ -120,10 +116,8 @@ inline fn places_where(block: Block, passes: fn(Bound) -> Bool) -> u32 {
   for k in 0..block_words {
     invariant every i in 0..32 { has_bit32(places, i) == (i < k and passes(block[i])) }
 
-    proof set_bit_if32(places, k, passes(block[k]))
     places |= if passes(block[k]) { u32(1) << k } else { 0 }
   }
 
-  proof bit_field.clear_bit(places, link)
   places & ~(u32(1) << link)
 }

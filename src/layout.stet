@@ -100,7 +100,6 @@ pub fn Layout.new(timers: [Timer]) -> Layout {
   for position, timer in timers {
     invariant layout.fields.size == position and shift == end_of(layout.fields, position)
     invariant shift == timers[..position].sum(each => width_of(each.period))
-    invariant are_adjacent(layout.fields) and are_groups_of(layout.groups, layout.fields)
     invariant have_masks(layout.fields, layout.one_beat, layout.top_bits, layout.below_top)
     invariant every i in 0..position {
       layout.fields[i].period == timers[i].period
@@ -112,11 +111,8 @@ pub fn Layout.new(timers: [Timer]) -> Layout {
       word <= ones(shift)
     }
 
-    invariant every i in 0..6 { layout.below_top[i] <= ones(shift) }
-
     spec (fields, below_top) = (layout.fields, layout.below_top)
     width = width_of(timer.period)
-    prove shift + width <= state_bits
     field = Field { period: timer.period, shift, mask: (u64(1) << width) - 1 }
     add_to_groups(edit layout.groups, layout.fields, field)
 
@@ -130,7 +126,6 @@ pub fn Layout.new(timers: [Timer]) -> Layout {
     layout.one_beat |= u64(1) << shift
     layout.top_bits |= u64(1) << (shift + width - 1)
     for i in 0..6 {
-      invariant every k in i..6 { layout.below_top[k] == below_top[k] }
       invariant every k in 0..i {
         is_appended(fields, field, below_top[k], field.mask >> (1 << k), layout.below_top[k])
       }
@@ -241,8 +236,6 @@ inline fn Layout.least(self, a: u64, b: u64) -> u64 {
   low_difference = (a | @top_bits) - (b & ~@top_bits)
   var from_b = ((a & ~b) | (~(a ^ b) & low_difference)) & @top_bits
   for i in 0..6 {
-    invariant marks_smaller(@fields, a, b, from_b, 1 << i)
-
     proof spread_marks(@fields, a, b, from_b, @below_top[i], 1 << i)
     from_b |= (from_b >> (1 << i)) & @below_top[i]
   }

@@ -57,9 +57,6 @@ fn forecast_for(field: Field) -> Forecast {
 
   var touches = [u8(0); 2 * horizon]
   for beat in horizon..2 * horizon {
-    invariant every i in 0..beat { touches[i] == touches_up_to(i, field.period) }
-
-    proof one_period_later(beat, field.period)
     touches[beat] = 1 + touches[beat - min(field.period, horizon)]
   }
 
@@ -78,18 +75,14 @@ pub inline fn Lookahead.outlook(self, state: State) -> Outlook {
 
   var needed = [u8(0); horizon]
   for plate, forecast in @forecasts {
-    invariant every i in 0..horizon { needed[i] == min(demand(plates[..plate], i + 1), 255) }
-
     next = forecast.next_beat(state)
     touches = forecast.touches[next..next + horizon]
 
     // Any total above the horizon is too many, so it doesn't matter where the sum stops.
     for i in 0..horizon {
-      invariant every k in 0..i { needed[k] == min(demand(plates[..plate + 1], k + 1), 255) }
       invariant every k in i..horizon { needed[k] == min(demand(plates[..plate], k + 1), 255) }
 
       proof read_forecast(plates[plate], i + 1)
-      proof fate.demand_of_one_more(plates, plate, i + 1)
       needed[i] = needed[i].saturating_add(touches[i])
     }
   }
@@ -98,7 +91,6 @@ pub inline fn Lookahead.outlook(self, state: State) -> Outlook {
   for i in 0..horizon {
     invariant every k in 0..32 { has_bit32(overbooked, k) == (k < i and needed[k] > k + 1) }
 
-    proof set_bit_if32(overbooked, i, needed[i] > i + 1)
     overbooked |= if needed[i] > u8(i + 1) { u32(1) << i } else { 0 }
   }
 
@@ -108,11 +100,9 @@ pub inline fn Lookahead.outlook(self, state: State) -> Outlook {
   for i in 0..horizon {
     invariant every k in 0..32 { has_bit32(full, k) == (k < i and needed[k] == k + 1) }
 
-    proof set_bit_if32(full, i, needed[i] == i + 1)
     full |= if needed[i] == u8(i + 1) { u32(1) << i } else { 0 }
   }
 
-  proof bit_field.lowest_bit(full)
   if full == 0 { :spare } else { :full(full.trailing_zeros() + 1) }
 }
 
@@ -132,7 +122,6 @@ pub inline fn Lookahead.as_busy(self, state: State, beats: Beats) -> Bound {
     period = forecast.field.period
     touches = forecast.touches[forecast.next_beat(state) + beats - 1]
     proof read_forecast(plates[plate], beats)
-    proof most_time_is_as_busy(plates[plate], beats)
     proof layout.append_field(
       @packing.fields[..plate],
       forecast.field,

@@ -68,10 +68,6 @@ pub inline fn Recency.after_touch(self, touched: Rank) -> Recency {
       or result.group_at(if rank < touched { rank + 1 } else { rank }) == @group_at(rank)
   }
 
-  prove every rank in 0..max_plates { is_moved(@groups, touched, rank) } by {
-    move_to_front(@groups, touched, rank)
-  }
-
   later = below(touched)
   earlier = ~((later << 4) | 15)
   Recency { groups: (@groups & earlier) | ((@groups & later) << 4) | u64(@group_at(touched)) }
@@ -85,11 +81,4 @@ inline fn below(rank: Rank) -> u64 { (u64(1) << (4 * rank)) - 1 }
 pub proof fn touch_keeps_groups(order: Recency, touched: Rank, group: Int, plates: Int) {
   require touched < plates, order.has(group, plates)
   claim order.after_touch(touched).has(group, plates)
-
-  prove every rank in 0..min(plates, max_plates) {
-    if order.group_at(rank) == group { order.after_touch(touched).has(group, plates) }
-  } by {
-    moved = if rank == touched { 0 } else if rank < touched { rank + 1 } else { rank }
-    prove order.after_touch(touched).group_at(moved) == group
-  }
 }

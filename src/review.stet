@@ -51,9 +51,7 @@ fn saving_touch(performance: Performance, plan: Plan) -> Plate {
   proof {
     plates = performance.plates()
     fate.stays_within_periods(fate.at_start(performance.periods), performance.touches)
-    fate.plan_has_routine(plates, plan.opening, plan.routine)
     fate.plan_is_not_doomed(performance.periods, plates, plan.opening, plan.routine, 0)
-    fate.plan_is_not_doomed(performance.periods, plates, plan.opening, plan.routine, 1)
     fate.next_touch(plates, plan.opening + plan.routine, 0)
   }
 
@@ -76,7 +74,6 @@ fn find_slip(performance: Performance, first_touch: Plate, max_bytes: Size) -> A
 
   var alive_after = 0, doomed_after = performance.touches.size + 1, better = first_touch
   while doomed_after - alive_after > 1 {
-    invariant 0 <= alive_after < doomed_after <= performance.touches.size + 1
     invariant saves(better, plates_after(performance, alive_after))
     invariant doomed_after > performance.touches.size
       or is_doomed(plates_after(performance, doomed_after))

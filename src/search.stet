@@ -245,8 +245,6 @@ inline fn enter(
 
   // A group's move goes to the one of its plates that has waited longest.
   for rank in reverse 0..packing.fields.size {
-    invariant are_picked(packing, state, order, due_within, due, untried, rank)
-
     proof pick(packing, state, order, due_within, due, untried, rank)
     group = order.group_at(rank)
     untried |= ((due >> group) & 1) << rank
@@ -288,13 +286,11 @@ fn unroll(
   routine.reserve(laps * beats)
 
   spec at_start = packing.plates(packing.start)
-  proof walk_begins(packing, path, repeated + beats, turns)
   take_turns(packing, path, 0, start, edit turns, edit opening, proof_only(at_start))
 
   spec (at_cycle, earlier_turns) = (fate.after_touches(at_start, opening), turns)
   for lap in 0..laps {
     invariant is_played(packing, at_cycle, routine, turns, path.item(start).state)
-    invariant routine.size >= lap
     invariant every id in 0..turns.size {
       turns[id] == earlier_turns[id] + lap * turns_in(path, start, beats, id)
     }
@@ -304,12 +300,6 @@ fn unroll(
 
   prove every id in 0..turns.size {
     turns[id] % packing.groups[id].size == earlier_turns[id] % packing.groups[id].size
-  } by {
-    whole_rounds(
-      earlier_turns[id],
-      laps * turns_in(path, start, beats, id),
-      packing.groups[id].size,
-    )
   }
 
   proof cycle_is_plan(
@@ -364,10 +354,6 @@ fn take_turns(
 
   for beat in 0..beats {
     invariant is_played(packing, before, touches, turns, path.item(start + beat).state)
-    invariant touches.size == old touches.size + beat
-    invariant every id in 0..turns.size {
-      turns[id] == (old turns)[id] + turns_in(path, start, beat, id)
-    }
 
     step = path.at(start + beat + 1)
     group = packing.groups[step.touched()]

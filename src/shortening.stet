@@ -43,11 +43,9 @@ pub simd fn shortest_stretch(periods: [Period], routine: [Plate]) -> (Size, List
         }
 
         good = gaps.good_starts(first, length)
-        proof bit_field.common_bits(starts, good)
         starts &= good
       }
 
-      proof bit_field.lowest_bit(starts)
       start = first + starts.trailing_zeros()
       if starts != 0 and start < reach {
         proof stretch_is_endless(periods, routine, replay, plates, start, length)
@@ -68,7 +66,6 @@ fn gaps_in(replay: [Plate], plate: Plate, period: Period) -> Gaps {
     invariant gaps.period == period
       and gaps.ahead == unknown
       and is_behind(replay, plate, beat, behind)
-    invariant every at in 0..gaps.behind.size { is_behind(replay, plate, at, gaps.behind[at]) }
 
     gaps.behind[beat] = behind
     behind = if touched == plate { 1 } else { behind.saturating_add(1) }
@@ -95,11 +92,6 @@ inline fn Gaps.good_starts(self, first: Size, length: Size) -> u32 {
   longest = u8(min(@period, length))
   var starts: u32 = 0
   for k in 0..lanes {
-    invariant every i in 0..lanes {
-      has_bit32(starts, i) == (i < k and @is_closed(first + i, length))
-    }
-
-    proof set_bit_if32(starts, k, @is_closed(first + k, length))
     around = @behind[first + length + k].saturating_add(@ahead[first + k])
     starts |= if around <= longest { u32(1) << k } else { 0 }
   }

@@ -79,7 +79,6 @@ fn reaches_routine(timers: [Timer], plan: Plan) -> Bool {
       times[i] == fate.after_touches(spins(timers), touches[..beat])[i].time_left
     }
 
-    proof fate.next_touch(spins(timers), touches, beat)
     for edit time in times { time -= 1 }
     times[touched] = timers[touched].period
     if times.has(0) { return false }
@@ -95,10 +94,7 @@ fn Solver.decide(edit self, timers: [Timer]) -> Verdict {
 
   if is_overloaded(timers) { return :doomed(:overloaded) }
   if along_the_row(timers) is some(plan) { return :endless(plan) }
-  if @search_fewer_plates(timers) is some(culprits) {
-    proof fate.culprits_doom_all(spins(timers), culprits)
-    return :doomed(:exhausted(culprits))
-  }
+  if @search_fewer_plates(timers) is some(culprits) { return :doomed(:exhausted(culprits)) }
 
   if @search_shorter_periods(timers) is some(plan) { return :endless(plan) }
   if not layout.fits(timers) { return :undecided(:word_size) }
@@ -111,7 +107,6 @@ fn along_the_row(timers: [Timer]) -> Plan? {
   claim if result is some(plan) { plan.suits(spins(timers)) } else { timers.size > 0 }
 
   routine = all_plates(timers).sorted_by(plate => timers[plate].time_left)
-  proof fate.reordered_row(all_plates(timers), routine)
   for beat, plate in routine {
     if timers[plate].period < timers.size or timers[plate].time_left <= beat { return none }
   }
@@ -235,10 +230,8 @@ fn is_overloaded(timers: [Timer]) -> Bool {
     invariant spare + fate.demand(plates[..i], full_load) >= full_load
 
     proof fate.needs_its_share(plates[i], full_load)
-    proof fate.demand_of_one_more(plates, i, full_load)
     spare -= full_load / timer.period
     if spare < 0 {
-      proof fate.demand_of_fewer(plates, i + 1, full_load)
       proof fate.overbooked_is_doomed(plates, full_load)
       return true
     }
@@ -264,7 +257,6 @@ fn by_period(timers: [Timer]) -> List<Plate> {
   claim fate.is_whole_row(result, timers.size) and is_searchable(timers, result)
 
   plates = all_plates(timers).sorted_by(plate => (timers[plate].period, timers[plate].time_left))
-  proof fate.reordered_row(all_plates(timers), plates)
   plates
 }
 

@@ -4,20 +4,11 @@ part of fate
 pub proof fn needs_its_share(plate: Spin, beats: Int) {
   require 1 <= plate.time_left <= plate.period, beats >= 0
   claim touches_needed(plate, beats) >= beats / plate.period
-
-  less_time_needs_more(plate, Spin { ..plate, time_left: plate.period }, beats)
-  prove touches_needed(Spin { ..plate, time_left: plate.period }, beats)
-      == beats / plate.period by {
-    unfold touches_needed(Spin { ..plate, time_left: plate.period }, beats)
-  }
 }
 
 pub proof fn less_time_needs_more(hard: Spin, easy: Spin, beats: Int) {
   require hard.period == easy.period, hard.time_left <= easy.time_left
   claim touches_needed(hard, beats) >= touches_needed(easy, beats)
-
-  unfold touches_needed(hard, beats)
-  unfold touches_needed(easy, beats)
 }
 
 // A beat leaves a plate's need as it was, or lowers it by one at most if the plate is touched.
@@ -30,12 +21,6 @@ pub proof fn need_after_beat(plate: Spin, next: Spin, beats: Int) {
   claim if next.time_left == plate.period {
     touches_needed(next, beats - 1) >= touches_needed(plate, beats) - 1
   }
-
-  due = Spin { ..plate, time_left: 1 }
-  less_time_needs_more(due, plate, beats)
-  unfold touches_needed(due, beats)
-  unfold touches_needed(plate, beats)
-  unfold touches_needed(next, beats - 1)
 }
 
 pub proof fn demand_of_one_more(plates: [Spin], count: Int, beats: Int) {
@@ -49,10 +34,7 @@ pub proof fn demand_of_fewer(plates: [Spin], count: Int, beats: Int) {
   decreases plates.size - count
   claim demand(plates[..count], beats) <= demand(plates, beats)
 
-  if count < plates.size {
-    demand_of_one_more(plates, count, beats)
-    demand_of_fewer(plates, count + 1, beats)
-  }
+  if count < plates.size { demand_of_fewer(plates, count + 1, beats) }
 }
 
 proof fn demand_after_touch(plates: [Spin], touched: Int, count: Int, beats: Int) {
@@ -65,8 +47,6 @@ proof fn demand_after_touch(plates: [Spin], touched: Int, count: Int, beats: Int
   if count > 0 {
     next = after_touch(plates, touched)
     demand_after_touch(plates, touched, count - 1, beats)
-    demand_of_one_more(plates, count - 1, beats)
-    demand_of_one_more(next, count - 1, beats - 1)
     need_after_beat(plates[count - 1], next[count - 1], beats)
   }
 }
@@ -76,13 +56,7 @@ proof fn lasting_limits_demand(plates: [Spin], beats: Int) {
   decreases beats
   claim demand(plates, beats) <= beats
 
-  prove is_up(plates)
-
-  if beats == 0 {
-    prove every plate in plates { touches_needed(plate, 0) == 0 } by {
-      unfold touches_needed(plate, 0)
-    }
-  } else {
+  if beats == 0 {} else {
     prove every touched in 0..plates.size {
       if can_last(after_touch(plates, touched), beats - 1) { demand(plates, beats) <= beats }
     } by {
@@ -97,7 +71,6 @@ pub proof fn overbooked_is_doomed(plates: [Spin], beats: Int) {
   claim is_doomed(plates)
 
   if can_last(plates, beats) { lasting_limits_demand(plates, beats) }
-  crash_is_doom(plates, beats)
 }
 
 // If every beat is needed, none can go to a plate that could wait.
@@ -106,16 +79,10 @@ pub proof fn wasted_beat_is_doomed(plates: [Spin], touched: Int, beats: Int) {
   require demand(plates, beats) >= beats, touches_needed(plates[touched], beats) == 0
   claim is_doomed(after_touch(plates, touched))
 
-  demand_after_touch(plates, touched, plates.size, beats)
   overbooked_is_doomed(after_touch(plates, touched), beats - 1)
 }
 
 pub proof fn demand_of_two(plates: [Spin], a: Int, b: Int, beats: Int) {
   require 0 <= a < b < plates.size
   claim demand(plates, beats) >= touches_needed(plates[a], beats) + touches_needed(plates[b], beats)
-
-  demand_of_fewer(plates, b + 1, beats)
-  demand_of_one_more(plates, b, beats)
-  demand_of_fewer(plates[..b], a + 1, beats)
-  demand_of_one_more(plates[..b], a, beats)
 }

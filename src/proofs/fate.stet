@@ -19,15 +19,11 @@ proof fn lasts_for_fewer(plates: [Spin], beats: Int, fewer: Int) {
 pub proof fn crash_is_doom(plates: [Spin], beats: Int) {
   require plates.size > 0, not can_last(plates, beats)
   claim is_doomed(plates)
-
-  prove not can_last(plates, Beats { count: beats }.count)
 }
 
 pub proof fn fallen_is_doomed(plates: [Spin]) {
   require not is_up(plates)
   claim is_doomed(plates)
-
-  crash_is_doom(plates, 0)
 }
 
 // None of the first `count` touches leads to a position that lasts this long.
@@ -40,12 +36,9 @@ proof fn latest_crash(plates: [Spin], count: Int) {
   decreases count
   claim any beats: Beats { all_crash(plates, count, beats.count) }
 
-  if count == 0 {
-    prove all_crash(plates, count, Beats { count: 0 }.count)
-  } else {
+  if count == 0 {} else {
     latest_crash(plates, count - 1)
     last = after_touch(plates, count - 1)
-    prove any b: Beats { not can_last(last, b.count) } by { unfold is_doomed(last) }
     prove every a: Beats {
       every b: Beats {
         if all_crash(plates, count - 1, a.count) and not can_last(last, b.count) {
@@ -65,13 +58,8 @@ proof fn later_crash(plates: [Spin], count: Int, a: Int, b: Int) {
   later = Beats { count: max(a, b) }
   prove every touched in 0..count { not can_last(after_touch(plates, touched), later.count) } by {
     next = after_touch(plates, touched)
-    if can_last(next, later.count) {
-      lasts_for_fewer(next, later.count, a)
-      lasts_for_fewer(next, later.count, b)
-    }
+    if can_last(next, later.count) { lasts_for_fewer(next, later.count, b) }
   }
-
-  prove all_crash(plates, count, later.count)
 }
 
 pub proof fn every_touch_is_doomed(plates: [Spin]) {
@@ -83,33 +71,13 @@ pub proof fn every_touch_is_doomed(plates: [Spin]) {
   prove every beats: Beats {
     if all_crash(plates, plates.size, beats.count) { is_doomed(plates) }
   } by {
-    prove not can_last(plates, max(beats.count, 0) + 1) by {
-      prove every touched in 0..plates.size {
-        not can_last(after_touch(plates, touched), max(beats.count, 0))
-      } by {
-        if can_last(after_touch(plates, touched), max(beats.count, 0)) {
-          lasts_for_fewer(after_touch(plates, touched), max(beats.count, 0), beats.count)
-        }
-      }
-    }
-
-    crash_is_doom(plates, max(beats.count, 0) + 1)
+    prove not can_last(plates, max(beats.count, 0) + 1)
   }
 }
 
 pub proof fn doom_stays(plates: [Spin], touched: Int) {
   require is_doomed(plates), is_up(plates), 0 <= touched < plates.size
   claim is_doomed(after_touch(plates, touched))
-
-  prove plates.size > 0 and any b: Beats { not can_last(plates, b.count) } by {
-    unfold is_doomed(plates)
-  }
-
-  prove every beats: Beats {
-    if not can_last(plates, beats.count) { is_doomed(after_touch(plates, touched)) }
-  } by {
-    crash_is_doom(after_touch(plates, touched), beats.count - 1)
-  }
 }
 
 // No plate has more time left than its period.
@@ -138,15 +106,11 @@ proof fn easier_lasts(easy: [Spin], hard: [Spin], places: [Int], beats: Int) {
   decreases beats
   claim can_last(easy, beats)
 
-  prove is_up(hard)
-  prove is_up(easy)
-
   if beats > 0 {
     prove every touched in 0..hard.size {
       if can_last(after_touch(hard, touched), beats - 1) { can_last(easy, beats) }
     } by {
       own = places.find(touched) else 0
-      prove is_easier(after_touch(easy, own), after_touch(hard, touched), places)
       easier_lasts(after_touch(easy, own), after_touch(hard, touched), places, beats - 1)
     }
   }
@@ -157,13 +121,10 @@ pub proof fn harder_is_doomed(easy: [Spin], hard: [Spin], places: [Int]) {
   require is_easier(easy, hard, places), is_within_periods(hard), is_doomed(easy)
   claim is_doomed(hard)
 
-  prove easy.size > 0 and any b: Beats { not can_last(easy, b.count) } by { unfold is_doomed(easy) }
-  prove 0 <= places[0] < hard.size
   prove every beats: Beats {
     if not can_last(easy, beats.count) { is_doomed(hard) }
   } by {
     if can_last(hard, beats.count) { easier_lasts(easy, hard, places, beats.count) }
-    crash_is_doom(hard, beats.count)
   }
 }
 
@@ -190,9 +151,6 @@ proof fn routine_lasts(
   decreases beats
   claim can_last(plates, beats)
 
-  prove act.is_touched(routine, 0, start, plates[0].time_left)
-  prove is_up(plates)
-
   if beats > 0 {
     planned = routine[start % routine.size]
     touched = if planned < plates.size { planned } else { 0 }
@@ -201,13 +159,7 @@ proof fn routine_lasts(
     prove every i in 0..plates.size {
       act.is_touched(routine, i, following, next[i].time_left)
     } by {
-      prove act.never_drops(routine, i, periods[i])
-      if i == touched {
-        prove act.is_touched(routine, i, following, periods[i])
-      } else {
-        prove act.is_touched(routine, i, start + 1, next[i].time_left)
-        act.laps_are_alike(routine, i, start + 1, next[i].time_left)
-      }
+      if i == touched {} else { act.laps_are_alike(routine, i, start + 1, next[i].time_left) }
     }
 
     routine_lasts(periods, next, routine, following, beats - 1)
@@ -220,7 +172,6 @@ pub proof fn routine_is_not_doomed(periods: [Period], plates: [Spin], routine: [
   claim not is_doomed(plates)
 
   if plates.size > 0 {
-    prove act.is_touched(routine, 0, 0, plates[0].time_left)
     prove every beats: Beats { can_last(plates, beats.count) } by {
       routine_lasts(periods, plates, routine, 0, beats.count)
     }

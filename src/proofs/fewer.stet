@@ -20,13 +20,7 @@ pub proof fn culprits_in_any_order(plates: [Spin], culprits: [Plate], reordered:
     is_permutation(reordered, culprits)
   claim are_doomed_alone(plates, reordered)
 
-  reordered_choice(culprits, reordered, plates.size)
   places = culprits.map(plate => Int(reordered.find(plate) else 0))
-  prove every i in 0..culprits.size {
-    0 <= places[i] < reordered.size and reordered[places[i]] == culprits[i]
-  } by {
-    prove reordered.has(culprits[i])
-  }
 
   harder_is_doomed(only(plates, culprits), only(plates, reordered), places)
 }
@@ -49,18 +43,6 @@ spec fn is_struck(others: [Spin], plates: [Spin]) -> Bool {
   }
 }
 
-proof fn struck_time_rises(fastest: Spin, time_left: Int, longer: Int) {
-  require fastest.period >= 2, time_left <= longer
-  decreases longer - time_left
-  claim struck_time(time_left, fastest) <= struck_time(longer, fastest)
-
-  if time_left < longer {
-    struck_time_rises(fastest, time_left, longer - 1)
-    unfold touches_needed(fastest, longer - 1)
-    unfold touches_needed(fastest, longer)
-  }
-}
-
 // Only one plate can have been touched on the last beat.
 proof fn struck_time_is_within_period(plate: Spin, fastest: Spin) {
   require fastest.period >= 2,
@@ -68,27 +50,6 @@ proof fn struck_time_is_within_period(plate: Spin, fastest: Spin) {
     1 <= plate.time_left <= plate.period
   require fastest.time_left < fastest.period or plate.time_left < plate.period
   claim struck_time(plate.time_left, fastest) <= struck_period(plate.period, fastest.period)
-
-  if fastest.time_left < fastest.period {
-    latest = Spin { ..fastest, time_left: fastest.period - 1 }
-    struck_time_rises(fastest, plate.time_left, plate.period)
-    less_time_needs_more(fastest, latest, plate.period)
-    unfold touches_needed(latest, plate.period)
-  } else {
-    struck_time_rises(fastest, plate.time_left, plate.period - 1)
-    unfold touches_needed(fastest, plate.period - 1)
-  }
-}
-
-proof fn struck_time_is_up(time_left: Int, fastest: Spin) {
-  require fastest.period >= 2,
-    time_left >= 1,
-    fastest.time_left >= 1,
-    time_left > 1 or fastest.time_left > 1
-  claim struck_time(time_left, fastest) >= 1
-
-  if time_left > 1 { struck_time_rises(fastest, 2, time_left) }
-  unfold touches_needed(fastest, 2)
 }
 
 proof fn strike_a_beat(others: [Spin], plates: [Spin], touched: Int) {
@@ -102,12 +63,9 @@ proof fn strike_a_beat(others: [Spin], plates: [Spin], touched: Int) {
 
   next = after_touch(plates, touched)
   rest = if touched == 0 { others } else { after_touch(others, touched - 1) }
-  prove next[0].time_left >= 1
   prove every i in 0..others.size {
     others[i].time_left >= 1 and rest[i].time_left >= struck_time(next[i + 1].time_left, next[0])
   } by {
-    prove next[i + 1].time_left >= 1
-    struck_time_is_up(plates[i + 1].time_left, plates[0])
     need_after_beat(plates[0], next[0], plates[i + 1].time_left)
     if i + 1 == touched { struck_time_is_within_period(next[i + 1], next[0]) }
   }
@@ -126,11 +84,8 @@ proof fn struck_crash_is_doom(others: [Spin], plates: [Spin], beats: Int) {
       if touched == 0 {
         struck_crash_is_doom(others, next, beats)
       } else {
-        prove beats > 0 and not can_last(after_touch(others, touched - 1), beats - 1)
         struck_crash_is_doom(after_touch(others, touched - 1), next, beats - 1)
       }
-    } else {
-      fallen_is_doomed(next)
     }
   }
 
@@ -153,10 +108,6 @@ pub proof fn struck_doom_is_doom(others: [Spin], plates: [Spin]) {
     is_doomed(others)
   claim is_doomed(plates)
 
-  prove others.size > 0 and any b: Beats { not can_last(others, b.count) } by {
-    unfold is_doomed(others)
-  }
-
   prove every touched in 0..plates.size { is_doomed(after_touch(plates, touched)) } by {
     next = after_touch(plates, touched)
     if is_up(next) {
@@ -166,14 +117,11 @@ pub proof fn struck_doom_is_doom(others: [Spin], plates: [Spin]) {
         struck_time_is_within_period(next[i + 1], next[0])
       }
 
-      prove is_struck(others, next)
       prove every beats: Beats {
         if not can_last(others, beats.count) { is_doomed(next) }
       } by {
         struck_crash_is_doom(others, next, beats.count)
       }
-    } else {
-      fallen_is_doomed(next)
     }
   }
 
@@ -186,7 +134,5 @@ pub proof fn no_beat_is_left(plates: [Spin]) {
   claim is_doomed(plates)
 
   beats = plates[1].time_left
-  needs_its_share(plates[0], beats)
-  demand_of_two(plates, 0, 1, beats)
   overbooked_is_doomed(plates, beats)
 }

@@ -71,7 +71,6 @@ pub proof fn append_field(fields: [Field], field: Field, word: u64, value: u64) 
   prove every i in 0..fields.size {
     fields[i].value_in(word | (value <<% field.shift)) == fields[i].value_in(word)
   } by {
-    fields_rise(fields, i + 1, fields.size)
     bit_field.write_above(word, value, field.shift, fields[i].shift, fields[i].width())
   }
 }
@@ -88,7 +87,6 @@ proof fn append_top_bit(fields: [Field], field: Field, word: u64) {
     word | (u64(1) << (field.shift + field.width() - 1)),
   )
 
-  bit_field.top_bit(field.shift, field.width())
   append_field(fields, field, word, ones(field.width() - 1) + 1)
 }
 
@@ -219,10 +217,8 @@ proof fn only_field(fields: [Field], written: Int, value: u64, i: Int) {
   field = fields[written]
   bit_field.write_field(0, value, field.shift, field.width())
   if i < written {
-    fields_rise(fields, i + 1, written)
     bit_field.write_above(0, value, field.shift, fields[i].shift, fields[i].width())
   } else if i > written {
-    fields_rise(fields, written + 1, i)
     bit_field.nothing_above(
       value <<% field.shift,
       field.shift + field.width(),
@@ -364,10 +360,6 @@ pub proof fn group_is_queue(packing: Layout, word: u64, id: Int) {
   require 0 <= id < packing.groups.size
   claim fate.is_queue(packing.plates(word), packing.groups[id].first, packing.groups[id].size)
   claim packing.groups[id].most_urgent == packing.fields[packing.groups[id].first]
-
-  prove is_group_of(packing.groups[id], packing.fields)
-
-  if id + 1 < packing.groups.size { prove is_group_of(packing.groups[id + 1], packing.fields) }
 }
 
 pub proof fn plate_has_group(groups: [Group], count: Int, plate: Int) {

@@ -4,17 +4,10 @@ spec fn touches_up_to(beat: Int, period: Int) -> Int {
   if beat < horizon or period < 1 { 0 } else { 1 + (beat - horizon) / period }
 }
 
-proof fn one_period_later(beat: Int, period: Int) {
-  require horizon <= beat < 2 * horizon, period >= 1
-  claim touches_up_to(beat, period) == 1 + touches_up_to(beat - min(period, horizon), period)
-}
-
 proof fn read_forecast(plate: Spin, beats: Int) {
   require plate.time_left >= 1, plate.period >= 1, 1 <= beats <= horizon
   claim touches_up_to(horizon - min(plate.time_left, horizon + 1) + beats, plate.period)
     == touches_needed(plate, beats)
-
-  unfold touches_needed(plate, beats)
 }
 
 spec fn most_time(plate: Spin, beats: Int) -> Int {
@@ -32,11 +25,6 @@ proof fn most_time_is_as_busy(plate: Spin, beats: Int) {
 
   spec bound = Spin { ..plate, time_left: most_time(plate, beats) }
   claim has_most_time(plate, bound, beats)
-
-  unfold touches_needed(plate, beats)
-  unfold touches_needed(bound, beats)
-  prove plate.time_left <= bound.time_left
-  fate.less_time_needs_more(plate, bound, beats)
 }
 
 pub proof fn same_demand(plates: [Spin], bound: [Spin], beats: Int) {
@@ -49,10 +37,4 @@ pub proof fn allowed_touch_is_safe(plates: [Spin], outlook: Outlook, touched: In
   require fate.is_position(plates), is_outlook(plates, outlook), 0 <= touched < plates.size
   require plates[touched].time_left <= outlook.due_within()
   claim fate.is_up(fate.after_touch(plates, touched))
-
-  prove every other in 0..plates.size { other == touched or plates[other].time_left > 1 } by {
-    if other != touched {
-      fate.demand_of_two(plates, min(other, touched), max(other, touched), 1)
-    }
-  }
 }

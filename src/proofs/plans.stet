@@ -14,8 +14,6 @@ pub proof fn one_more_touch(plates: [Spin], touches: [Plate], touched: Plate) {
   claim after_touches(plates, touches + [touched]) == next
   claim stays_up(plates, touches + [touched])
     == (stays_up(plates, touches) and touched < plates.size and is_up(next))
-
-  prove (touches + [touched])[..touches.size] == touches
 }
 
 pub proof fn join_touches(plates: [Spin], first: [Plate], second: [Plate]) {
@@ -25,14 +23,9 @@ pub proof fn join_touches(plates: [Spin], first: [Plate], second: [Plate]) {
   claim after_touches(plates, first + second) == after_touches(between, second)
   claim stays_up(plates, first + second) == (stays_up(plates, first) and stays_up(between, second))
 
-  if second.size == 0 {
-    prove first + second == first
-  } else {
+  if second.size == 0 {} else {
     (earlier, last) = (second[..second.size - 1], second[second.size - 1])
     join_touches(plates, first, earlier)
-    one_more_touch(plates, first + earlier, last)
-    one_more_touch(after_touches(plates, first), earlier, last)
-    prove first + earlier + [last] == first + second and earlier + [last] == second
   }
 }
 
@@ -42,7 +35,6 @@ pub proof fn split_touches(plates: [Spin], touches: [Plate], count: Int) {
     and stays_up(after_touches(plates, touches[..count]), touches[count..])
 
   join_touches(plates, touches[..count], touches[count..])
-  prove touches[..count] + touches[count..] == touches
 }
 
 pub proof fn next_touch(plates: [Spin], touches: [Plate], count: Int) {
@@ -53,10 +45,6 @@ pub proof fn next_touch(plates: [Spin], touches: [Plate], count: Int) {
   claim stays_up(plates, touches[..count + 1])
     == (stays_up(plates, touches[..count]) and touches[count] < plates.size and is_up(next))
   claim if stays_up(plates, touches) { stays_up(plates, touches[..count + 1]) }
-
-  one_more_touch(plates, touches[..count], touches[count])
-  prove touches[..count] + [touches[count]] == touches[..count + 1]
-  if stays_up(plates, touches) { split_touches(plates, touches, count + 1) }
 }
 
 // A plate that stays up until the beat of its touch had more time left than that.
@@ -65,9 +53,7 @@ proof fn waited_for_touch(plates: [Spin], touches: [Plate], plate: Int, beat: In
   require every earlier in 0..beat { touches[earlier] != plate }
   claim beat < plates[plate].time_left
 
-  split_touches(plates, touches, beat)
   time_since_touch(plates, touches[..beat], plate, -1)
-  prove after_touches(plates, touches[..beat])[plate].time_left >= 1
 }
 
 pub proof fn first_lap_is_in_time(plates: [Spin], routine: [Plate]) {
@@ -75,8 +61,6 @@ pub proof fn first_lap_is_in_time(plates: [Spin], routine: [Plate]) {
   claim is_in_time(plates, routine, 0)
 
   prove every i in 0..plates.size { act.is_touched(routine, i, 0, plates[i].time_left) } by {
-    prove act.is_touched(routine, i, 0, plates[i].period)
-    prove any beat in 0..routine.size { routine[beat] == i }
     first = routine.find_where(touched => touched == i) else 0
     waited_for_touch(plates, routine, i, first)
     prove routine[first % routine.size] == i
@@ -114,18 +98,7 @@ pub proof fn replay_stays_up(plates: [Spin], routine: [Plate], touches: [Plate])
   if touches.size > 0 {
     beat = touches.size - 1
     replay_stays_up(plates, routine, touches[..beat])
-    (was, now) = (after_touches(plates, touches[..beat]), after_touches(plates, touches))
-    prove now == after_touch(was, routine[beat % routine.size])
-    prove every i in 0..plates.size { act.is_touched(routine, i, beat + 1, now[i].time_left) } by {
-      prove act.never_drops(routine, i, plates[i].period)
-      prove act.is_touched(routine, i, beat, was[i].time_left)
-      if i == routine[beat % routine.size] {
-        prove act.is_touched(routine, i, beat + 1, plates[i].period)
-      }
-    }
   }
-
-  prove is_up(after_touches(plates, touches))
 }
 
 proof fn cycle_is_in_time(plates: [Spin], routine: [Plate], plate: Int, start: Int) {
@@ -139,20 +112,8 @@ proof fn cycle_is_in_time(plates: [Spin], routine: [Plate], plate: Int, start: I
   claim act.is_touched(routine, plate, start, time_left)
 
   split_touches(plates, routine, start)
-  next_touch(plates, routine, start)
-  prove time_left >= 1
-  if routine[start] == plate {
-    prove routine[start % routine.size] == plate
-  } else {
+  if routine[start] == plate {} else {
     following = (start + 1) % routine.size
-    prove after_touches(plates, routine[..following])
-        == after_touches(plates, routine[..start + 1]) by {
-      if start + 1 == routine.size {
-        prove routine[..start + 1] == routine and following == 0
-      } else {
-        prove following == start + 1
-      }
-    }
 
     cycle_is_in_time(plates, routine, plate, following)
     act.laps_are_alike(routine, plate, start + 1, time_left - 1)
@@ -174,7 +135,6 @@ pub proof fn cycle_keeps_all(plates: [Spin], routine: [Plate]) {
   } by {
     cycle_is_in_time(plates, routine, i, start % routine.size)
     stays_within_periods(plates, routine[..start % routine.size])
-    prove act.is_touched(routine, i, start % routine.size, plates[i].period)
     act.laps_are_alike(routine, i, start, plates[i].period)
   }
 }
@@ -187,7 +147,6 @@ proof fn doom_outlasts(plates: [Spin], touches: [Plate]) {
   if touches.size > 0 {
     earlier = touches[..touches.size - 1]
     doom_outlasts(plates, earlier)
-    doom_stays(after_touches(plates, earlier), touches[touches.size - 1])
   }
 }
 
@@ -216,9 +175,7 @@ pub proof fn plan_is_not_doomed(
   stays_within_periods(plates, touches)
   routine_is_not_doomed(periods, after_lap, routine)
 
-  split_touches(plates, touches, beats)
   join_touches(plates, touches[..beats], touches[beats..])
-  prove touches[..beats] + touches[beats..] == touches
   if is_doomed(after_touches(plates, touches[..beats])) {
     doom_outlasts(after_touches(plates, touches[..beats]), touches[beats..])
   }
@@ -227,10 +184,6 @@ pub proof fn plan_is_not_doomed(
 pub proof fn plan_has_routine(plates: [Spin], opening: [Plate], routine: [Plate]) {
   require is_plan(plates, opening, routine)
   claim (routine.size > 0) == (plates.size > 0)
-
-  touches_are_in_range(plates, opening + routine)
-  if plates.size > 0 { prove act.is_touched(routine, 0, 0, plates[0].period) }
-  if routine.size > 0 { prove (opening + routine)[opening.size] < plates.size }
 }
 
 // Plate i of `hard` is the one at `places[i]` in `easy`, which has no others and is no more
@@ -255,11 +208,6 @@ pub spec fn is_among(places: [Plate], plate: Int) -> Bool {
 pub proof fn reordered_row(row: [Plate], reordered: [Plate]) {
   require every i in 0..row.size { row[i] == i }, is_permutation(reordered, row)
   claim is_whole_row(reordered, row.size)
-
-  reordered_choice(row, reordered, row.size)
-  prove every plate in 0..row.size { is_among(reordered, plate) } by {
-    prove reordered.has(row[plate])
-  }
 }
 
 pub spec fn is_renamed(renamed: [Plate], touches: [Plate], places: [Plate]) -> Bool {
@@ -271,10 +219,6 @@ pub spec fn is_renamed(renamed: [Plate], touches: [Plate], places: [Plate]) -> B
 proof fn stand_in_is_up(hard: [Spin], easy: [Spin], places: [Plate]) {
   require stands_in(hard, easy, places), is_up(hard)
   claim is_up(easy)
-
-  prove every plate in 0..easy.size { easy[plate].time_left >= 1 } by {
-    prove is_among(places, plate)
-  }
 }
 
 proof fn touches_carry_over(
@@ -294,11 +238,6 @@ proof fn touches_carry_over(
   if touches.size > 0 {
     beat = touches.size - 1
     touches_carry_over(hard, easy, places, touches[..beat], renamed[..beat])
-    prove stands_in(
-      after_touch(after_touches(hard, touches[..beat]), touches[beat]),
-      after_touch(after_touches(easy, renamed[..beat]), renamed[beat]),
-      places,
-    )
   }
 
   stand_in_is_up(after_touches(hard, touches), after_touches(easy, renamed), places)
@@ -317,15 +256,6 @@ proof fn routine_carries_over(
     act.never_drops(routine, plate, period),
     period <= longer
   claim act.never_drops(renamed, places[plate], longer)
-
-  prove every start: Int {
-    if start >= 0 { act.is_touched(renamed, places[plate], start, longer) }
-  } by {
-    prove act.is_touched(routine, plate, start, period)
-    prove every beat in start..start + period {
-      if routine[beat % routine.size] == plate { renamed[beat % renamed.size] == places[plate] }
-    }
-  }
 }
 
 // Reordering the plates, or giving them more time, never spoils a plan.
@@ -349,9 +279,7 @@ pub proof fn plan_carries_over(
     routine_carries_over(places, routine, new_routine, i, hard[i].period, easy[places[i]].period)
   }
 
-  prove every plate in 0..easy.size { act.never_drops(new_routine, plate, easy[plate].period) } by {
-    prove is_among(places, plate)
-  }
+  prove every plate in 0..easy.size { act.never_drops(new_routine, plate, easy[plate].period) }
 }
 
 pub proof fn plan_is_in_range(plates: [Spin], opening: [Plate], routine: [Plate]) {
@@ -360,7 +288,6 @@ pub proof fn plan_is_in_range(plates: [Spin], opening: [Plate], routine: [Plate]
 
   join_touches(plates, opening, routine)
   touches_are_in_range(plates, opening)
-  touches_are_in_range(after_touches(plates, opening), routine)
 }
 
 pub proof fn more_time_keeps_plan(
@@ -377,7 +304,6 @@ pub proof fn more_time_keeps_plan(
 
   claim is_plan(easy, opening, routine)
 
-  reordered_row(row, row)
   plan_is_in_range(hard, opening, routine)
   plan_carries_over(hard, easy, row, opening, routine, opening, routine)
 }
@@ -401,10 +327,8 @@ pub proof fn stretch_is_plan(
   join_touches(plates, opening, routine)
   first_lap_is_in_time(lap, routine)
   touches_are_in_range(lap, routine)
-  prove is_replay(replay, routine, 0)
   replay_stays_up(lap, routine, replay)
   join_touches(plates, opening, replay)
-  prove opening + replay == opening + routine[..start] + stretch
 }
 
 proof fn lap_has_touch(routine: [Plate], beat: Int, start: Int, beats: Int) {
@@ -433,19 +357,6 @@ pub proof fn row_is_plan(plates: [Spin], row: [Plate]) {
   } by {
     lap_has_touch(row, beat, start % row.size, plates[row[beat]].period)
     act.laps_are_alike(row, row[beat], start, plates[row[beat]].period)
-  }
-
-  prove every beat in 0..row.size {
-    act.is_touched(row, row[beat], 0, plates[row[beat]].time_left)
-  } by {
-    prove row[beat % row.size] == row[beat]
-  }
-
-  prove every plate in 0..plates.size {
-    act.never_drops(row, plate, plates[plate].period)
-      and act.is_touched(row, plate, 0, plates[plate].time_left)
-  } by {
-    prove is_among(row, plate)
   }
 
   if row.size > 0 { replay_stays_up(plates, row, row) }

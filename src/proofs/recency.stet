@@ -27,9 +27,6 @@ proof fn fewer_ties_later(waits: [Int], from: Int, plate: Int) {
 proof fn rank_is_in_range(waits: [Int], plate: Int) {
   require 0 <= plate < waits.size
   claim 0 <= rank_of(waits, plate) < waits.size
-
-  fewer_ties_later(waits, 0, plate)
-  counts_are_apart(waits, waits[plate], waits[plate])
 }
 
 proof fn ranks_differ(waits: [Int], a: Int, b: Int) {
@@ -37,7 +34,6 @@ proof fn ranks_differ(waits: [Int], a: Int, b: Int) {
   claim rank_of(waits, a) != rank_of(waits, b)
 
   fewer_ties_later(waits, 0, a)
-  fewer_ties_later(waits, 0, b)
   fewer_ties_later(waits, a + 1, b)
   counts_are_apart(waits, waits[a], waits[b])
   counts_are_apart(waits, waits[b], waits[a])
@@ -78,19 +74,7 @@ proof fn place(groups: [Group], waits: [Int], digits: u64, id: Int, plate: Int) 
     digit(written, rank_of(waits, other))
       == if other == plate { u64(id) } else { digit(digits, rank_of(waits, other)) }
   } by {
-    rank_is_in_range(waits, other)
     if other != plate { ranks_differ(waits, min(other, plate), max(other, plate)) }
     write_digit(digits, u64(id), rank, rank_of(waits, other))
   }
-}
-
-spec fn is_moved(groups: u64, touched: Rank, rank: Rank) -> Bool {
-  later = below(touched)
-  moved = (groups & ~((later << 4) | 15)) | ((groups & later) << 4) | digit(groups, touched)
-  digit(moved, if rank == touched { 0 } else if rank < touched { rank + 1 } else { rank })
-    == digit(groups, rank)
-}
-
-proof fn move_to_front(groups: u64, touched: Rank, rank: Rank) {
-  claim is_moved(groups, touched, rank) by bits
 }

@@ -58,9 +58,6 @@ proof fn plan_leads_to_a_win(performance: Performance, opening: [Plate], routine
     opening.size + routine.size == 0
   }
 
-  fate.plan_has_routine(performance.plates(), opening, routine)
-  fate.plan_is_in_range(performance.plates(), opening, routine)
-  if opening.size > 0 { prove opening[0] < performance.periods.size }
   prove (performance.touches + (opening + routine))[performance.touches.size + opening.size..]
     == routine
 }
@@ -70,7 +67,6 @@ proof fn hint_is_taken(before: Performance, hinted: [Plate], after: Performance)
   require after.periods == before.periods, after.touches == before.touches + [hinted[0]]
   claim fate.is_up(after.plates()) and leads_to_a_win(after, hinted[1..])
 
-  fate.one_more_touch(fate.at_start(before.periods), before.touches, hinted[0])
   fate.next_touch(before.plates(), hinted, 0)
   fate.split_touches(before.plates(), hinted, 1)
   prove after.touches + hinted[1..] == before.touches + hinted

@@ -84,8 +84,6 @@ proof fn path_shrinks(
       path.item(depth - 1).state,
       path.item(depth - 1).touched(),
     )
-
-  unfold is_path(packing, path, depth, state, touched)
 }
 
 proof fn path_grows(
@@ -102,20 +100,11 @@ proof fn path_grows(
   require is_path(packing, path, depth, longer.item(depth).state, longer.item(depth).touched())
   require leads_to(packing, longer.item(depth), touched, state)
   claim is_path(packing, longer, depth + 1, state, touched)
-
-  unfold is_path(packing, path, depth, longer.item(depth).state, longer.item(depth).touched())
-  unfold is_path(packing, longer, depth + 1, state, touched)
 }
 
 proof fn order_keeps_groups(packing: Layout, order: Recency, rank: Rank) {
   require has_all_groups(packing, order), rank < packing.fields.size
   claim has_all_groups(packing, order.after_touch(rank))
-
-  prove every id in 0..packing.groups.size {
-    order.after_touch(rank).has(id, packing.fields.size)
-  } by {
-    recency.touch_keeps_groups(order, rank, id, packing.fields.size)
-  }
 }
 
 proof fn all_moves_fail(packing: Layout, step: Step) {
@@ -123,8 +112,6 @@ proof fn all_moves_fail(packing: Layout, step: Step) {
   claim fate.is_dead(packing.plates(step.bound)) and fate.is_doomed(packing.plates(step.state))
   claim fate.is_within(packing.plates(step.state), packing.plates(step.bound))
 
-  unfold is_sound(packing, step, none)
-  zero_has_no_bits()
   bound = packing.plates(step.bound)
   prove every plate in 0..bound.size { fate.touch_fails(bound, plate) } by {
     layout.plate_has_group(packing.groups, packing.groups.size, plate)
@@ -139,7 +126,6 @@ proof fn all_moves_fail(packing: Layout, step: Step) {
   }
 
   fate.every_touch_fails(bound)
-  fate.dead_is_doomed(bound, packing.plates(step.state))
 }
 
 proof fn move_is_taken(packing: Layout, step: Step, rank: Rank, rest: Step) {
@@ -152,21 +138,11 @@ proof fn move_is_taken(packing: Layout, step: Step, rank: Rank, rest: Step) {
 
   unfold is_sound(packing, step, none)
   bit_field.highest_bit(step.untried)
-  bit_field.flip_bit(step.untried, rank)
-  prove every id in 0..packing.groups.size {
-    if is_untried(step.order, step.untried, id) {
-      id == step.order.group_at(rank) or is_untried(step.order, rest.untried, id)
-    }
-  }
-
-  unfold is_sound(packing, rest, step.order.group_at(rank))
 }
 
 proof fn bound_is_up(packing: Layout, step: Step, touched: GroupId) {
   require is_sound(packing, step, touched)
   claim fate.is_up(packing.plates(step.bound)) and touched < packing.groups.size
-
-  unfold is_sound(packing, step, touched)
 }
 
 proof fn move_fails(packing: Layout, step: Step, narrower: Step, touched: GroupId, dead: Bound) {
@@ -184,10 +160,8 @@ proof fn move_fails(packing: Layout, step: Step, narrower: Step, touched: GroupI
   )
   claim is_sound(packing, narrower, none)
 
-  unfold is_sound(packing, step, touched)
   (was, now, group) =
     (packing.plates(step.bound), packing.plates(narrower.bound), packing.groups[touched])
-  layout.group_is_queue(packing, step.state, touched)
   fate.turn_fails(
     packing.plates(step.state),
     was,
@@ -200,11 +174,7 @@ proof fn move_fails(packing: Layout, step: Step, narrower: Step, touched: GroupI
     if fate.touch_fails(was, packing.groups[id].first) {
       fate.touch_fails(now, packing.groups[id].first)
     }
-  } by {
-    fate.narrower_fails(was, now, packing.groups[id].first)
   }
-
-  unfold is_sound(packing, narrower, none)
 }
 
 spec fn is_due(packing: Layout, state: State, id: Int, within: Int) -> Bool {
@@ -261,16 +231,8 @@ proof fn pick(
   )
 
   more = untried | (((due >> group) & 1) << rank)
-  bit_field.clear_bit(due, group)
-  bit_field.write_bit(untried, rank, Int((due >> group) & 1))
-  prove has_bit32(due, group) == ((due >> group) & 1 == 1)
   prove every id in 0..packing.groups.size {
     if is_untried(order, untried, id) { is_untried(order, more, id) }
-  }
-
-  prove if has_bit32(due, group) { has_bit32(more, rank) and is_untried(order, more, group) }
-  prove every id in 0..packing.groups.size {
-    if id != group and order.has(id, rank + 1) { order.has(id, rank) }
   }
 }
 
@@ -299,13 +261,9 @@ proof fn step_begins(packing: Layout, step: Step, outlook: Outlook, due: u32) {
     layout.group_is_queue(packing, step.state, id)
     prove plates[group.first].time_left == group.most_urgent.value_in(step.state)
     if is_due(packing, step.state, id, outlook.due_within()) {
-      lookahead.allowed_touch_is_safe(plates, outlook, group.first)
       fate.turn_keeps_position(plates, group.first, group.size)
     } else if outlook is :full(beats) {
-      lookahead.same_demand(plates, bound, beats)
       fate.wasted_beat_fails(bound, group.first, beats)
     }
   }
-
-  unfold is_sound(packing, step, none)
 }

@@ -43,9 +43,7 @@ proof fn stretch_has_touch(
 
   if from > last {
     prove stretch[(stretch.size + first) % stretch.size] == plate
-  } else if last < from + period {
-    prove stretch[last % stretch.size] == plate
-  } else {
+  } else if last < from + period {} else {
     prove act.is_touched(routine, plate, start + from, period)
     prove every beat in start + from..start + from + period {
       if routine[beat % routine.size] == plate { act.is_touched(stretch, plate, from, period) }
@@ -86,8 +84,6 @@ proof fn stretch_is_endless(
       }
     } by {
       (ahead, behind) = (Int(plates[i].ahead[start]), Int(plates[i].behind[start + length]))
-      prove is_ahead(replay, i, start, ahead) and is_behind(replay, i, start + length, behind)
-      prove act.never_drops(routine, i, periods[i])
       stretch_has_touch(
         routine,
         stretch,

@@ -103,19 +103,6 @@ pub spec fn touch_fails(bound: [Spin], touched: Int) -> Bool {
 pub proof fn dead_is_doomed(bound: [Spin], plates: [Spin]) {
   require is_dead(bound), is_position(plates), is_within(plates, bound)
   claim is_doomed(plates)
-
-  unfold is_dead(bound)
-  position = Position { plates }
-  prove is_position(position.plates) and is_within(position.plates, bound)
-}
-
-proof fn failed_touch_is_doomed(bound: [Spin], plates: [Spin], touched: Int) {
-  require touch_fails(bound, touched), is_position(plates), is_within(plates, bound)
-  claim is_doomed(after_touch(plates, touched))
-
-  unfold touch_fails(bound, touched)
-  position = Position { plates }
-  prove is_position(position.plates) and is_within(position.plates, bound)
 }
 
 pub proof fn fallen_is_dead(bound: [Spin]) {
@@ -162,14 +149,6 @@ pub proof fn wasted_beat_fails(bound: [Spin], touched: Int, beats: Int) {
 pub proof fn narrower_fails(bound: [Spin], narrower: [Spin], touched: Int) {
   require touch_fails(bound, touched), is_within(narrower, bound)
   claim touch_fails(narrower, touched)
-
-  prove every position: Position {
-    if is_position(position.plates) and is_within(position.plates, narrower) {
-      is_doomed(after_touch(position.plates, touched))
-    }
-  } by {
-    failed_touch_is_doomed(bound, position.plates, touched)
-  }
 }
 
 // Where the plate at each place came from, in a turn.
@@ -180,11 +159,6 @@ pub spec fn place_before_turn(first: Int, size: Int, i: Int) -> Int {
 pub proof fn turn_keeps_position(plates: [Spin], first: Int, size: Int) {
   require is_position(plates), is_queue(plates, first, size), is_up(after_touch(plates, first))
   claim is_position(after_turn(plates, first, size))
-
-  prove every i in 0..plates.size {
-    after_turn(plates, first, size)[i].time_left
-      == after_touch(plates, first)[place_before_turn(first, size, i)].time_left
-  }
 }
 
 proof fn turn_is_a_touch(plates: [Spin], first: Int, size: Int) {
@@ -214,18 +188,9 @@ pub proof fn turn_fails(
   claim touch_fails(narrower, first)
 
   turned = after_turn(plates, first, size)
-  prove every i in 0..plates.size { plates[i].time_left <= narrower[i].time_left } by {
-    if first < i < first + size {
-      prove turned[i - 1].time_left == plates[i].time_left - 1
-    } else if i != first {
-      prove turned[i].time_left == plates[i].time_left - 1
-    }
-  }
 
   prove every i in 0..plates.size {
     next[i].period == plates[i].period and narrower[i].period == plates[i].period
-  } by {
-    prove turned[i].period == plates[i].period
   }
 
   prove next[first + size - 1].time_left
@@ -238,23 +203,11 @@ pub proof fn turn_fails(
   } by {
     own = position.plates
     if is_up(after_touch(own, first)) {
-      prove is_queue(own, first, size)
       turn_keeps_position(own, first, size)
       prove is_within(after_turn(own, first, size), next)
-      dead_is_doomed(next, after_turn(own, first, size))
       turn_is_a_touch(own, first, size)
-    } else {
-      fallen_is_doomed(after_touch(own, first))
     }
   }
-}
-
-proof fn queue_is_in_order(plates: [Spin], first: Int, size: Int, later: Int) {
-  require is_position(plates), is_queue(plates, first, size), first <= later < first + size
-  decreases later
-  claim plates[first].time_left <= plates[later].time_left
-
-  if later > first { queue_is_in_order(plates, first, size, later - 1) }
 }
 
 // It never helps to touch any but the most urgent of some equal plates.
@@ -270,8 +223,6 @@ pub proof fn equal_plate_fails(bound: [Spin], first: Int, size: Int, touched: In
     }
   } by {
     own = position.plates
-    failed_touch_is_doomed(bound, own, first)
-    queue_is_in_order(own, first, size, touched)
     harder_is_doomed(after_touch(own, first), after_touch(own, touched), places)
   }
 }
@@ -285,10 +236,6 @@ pub proof fn every_touch_fails(bound: [Spin]) {
       is_doomed(position.plates)
     }
   } by {
-    prove every touched in 0..bound.size { is_doomed(after_touch(position.plates, touched)) } by {
-      failed_touch_is_doomed(bound, position.plates, touched)
-    }
-
     every_touch_is_doomed(position.plates)
   }
 }

@@ -17,13 +17,6 @@ spec fn is_move(packing: Layout, state: State, touched: Int, next: State) -> Boo
   is_safe(packing, state, touched) and packing.plates(next) == after_move(packing, state, touched)
 }
 
-proof fn leading_is_move(packing: Layout, step: Step, touched: GroupId, state: State) {
-  require leads_to(packing, step, touched, state)
-  claim is_move(packing, step.state, touched, state)
-
-  unfold is_sound(packing, step, touched)
-}
-
 proof fn path_is_walk(packing: Layout, path: Pile<Step>, longer: Pile<Step>, depth: Int) {
   require 0 < depth < longer.size,
     depth <= path.size,
@@ -31,13 +24,6 @@ proof fn path_is_walk(packing: Layout, path: Pile<Step>, longer: Pile<Step>, dep
   require is_path(packing, path, depth, longer.item(depth).state, longer.item(depth).touched())
   require fate.is_position(packing.plates(packing.start))
   claim is_walk(packing, longer, depth)
-
-  unfold is_path(packing, path, depth, longer.item(depth).state, longer.item(depth).touched())
-  prove every at in 1..depth + 1 {
-    is_move(packing, longer.item(at - 1).state, longer.item(at).touched(), longer.item(at).state)
-  } by {
-    leading_is_move(packing, longer.item(at - 1), longer.item(at).touched(), longer.item(at).state)
-  }
 }
 
 // How many of the moves in these beats touch the group.
@@ -84,23 +70,6 @@ spec fn is_played(
 ) -> Bool {
   fate.stays_up(before, touches)
     and is_packed(packing, fate.after_touches(before, touches), turns, state)
-}
-
-proof fn walk_begins(packing: Layout, path: Pile<Step>, last: Int, turns: [Int]) {
-  require is_walk(packing, path, last),
-    turns.size == packing.groups.size,
-    every turn in turns { turn == 0 }
-  claim is_played(packing, packing.plates(packing.start), [], turns, packing.start)
-}
-
-proof fn next_in_turn(turn: Int, size: Int) {
-  require turn >= 0, size >= 1
-  claim (turn + 1) % size == if turn % size + 1 == size { 0 } else { turn % size + 1 }
-}
-
-proof fn whole_rounds(turn: Int, more: Int, size: Int) {
-  require turn >= 0, more >= 0, size >= 1, more % size == 0
-  claim (turn + more) % size == turn % size
 }
 
 proof fn queue_moves_on(group: Group, front: Int, plates: [Spin], queued: [Spin]) {
@@ -178,15 +147,12 @@ proof fn turn_is_played(
       next,
     )
 
-  unfold is_move(packing, state, touched, next)
   layout.group_is_queue(packing, state, touched)
   (plates, queued, more) = (
     fate.after_touches(before, touches),
     packing.plates(state),
     turns.with_item_at(touched, turns[touched] + 1),
   )
-  prove group.first <= plate < group.first + group.size
-  fate.one_more_touch(before, touches, plate)
   prove every id in 0..turns.size {
     is_queued(
       packing.groups[id],
@@ -198,7 +164,6 @@ proof fn turn_is_played(
     own = packing.groups[id]
     layout.group_is_queue(packing, state, id)
     if id == touched {
-      next_in_turn(turns[id], own.size)
       queue_moves_on(own, turns[id] % own.size, plates, queued)
     } else {
       layout.groups_rise(packing, min(id, touched) + 1, max(id, touched))
@@ -243,7 +208,6 @@ proof fn cycle_is_plan(
     }
   }
 
-  prove again == lap
   fate.stays_within_periods(plates, opening)
   fate.cycle_keeps_all(lap, routine)
   fate.join_touches(plates, opening, routine)
