@@ -156,6 +156,19 @@ test "bounds don't change the answer when one plate of a wide position gets anot
   }
 }
 
+// Each of these gets another routine if a comparison with a bound ignores the top of the word.
+test "bounds don't change the answer for acts that nearly fill the word" {
+  periods: List<Period> = each(
+    [3, 4, 13, 15, 15, 52, 68, 68, 72, 74, 77],
+    [4, 9, 10, 10, 11, 14, 17, 24, 49, 98, 102, 112],
+    [9, 10, 11, 11, 11, 13, 13, 19, 19, 24, 27, 27, 28],
+    [9, 12, 13, 13, 14, 15, 15, 16, 17, 20, 27, 28, 28, 30],
+    [12, 13, 13, 13, 14, 15, 15, 16, 16, 18, 21, 22, 26, 26],
+  )
+
+  check_against_every_state(fresh(periods))
+}
+
 // Gives each plate the shortest period and the least time with which the routine keeps it up.
 fn tightest_timers(routine: [Int], plates: Size) -> List<Timer> {
   laps = routine + routine
