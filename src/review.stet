@@ -74,6 +74,8 @@ fn find_slip(performance: Performance, first_touch: Plate, max_bytes: Size) -> A
 
   var alive_after = 0, doomed_after = performance.touches.size + 1, better = first_touch
   while doomed_after - alive_after > 1 {
+    // The slip is between these two beats.
+    invariant 0 <= alive_after < doomed_after <= performance.touches.size + 1
     invariant saves(better, plates_after(performance, alive_after))
     invariant doomed_after > performance.touches.size
       or is_doomed(plates_after(performance, doomed_after))

@@ -245,6 +245,9 @@ inline fn enter(
 
   // A group's move goes to the one of its plates that has waited longest.
   for rank in reverse 0..packing.fields.size {
+    // No group that's due is left without a move.
+    invariant are_picked(packing, state, order, due_within, due, untried, rank)
+
     proof pick(packing, state, order, due_within, due, untried, rank)
     group = order.group_at(rank)
     untried |= ((due >> group) & 1) << rank
