@@ -1,0 +1,55 @@
+#!/bin/sh
+# Measures the built game's peak memory against --memory. A hint and a review run many searches, one
+# after another, so this also shows any memory that one of them leaves behind.
+set -eu
+
+if ! env time -f %M true 2> /dev/null || ! script -qefc true /dev/null < /dev/null 2> /dev/null; then
+  echo "it needs GNU time and util-linux's script" > "$SKIP_FILE"
+  exit 0
+fi
+
+wait_until() { timeout 60 sh -c "until $1; do sleep 0.01; done"; }
+
+# Takes keys and play's arguments, and prints the game's peak in KiB. The z does nothing, except
+# that it waits for the solver, as q wouldn't.
+peak_of() {
+  keys=$1
+  shift
+  : > screen
+  : > peak
+  {
+    wait_until 'grep -q load screen'
+    printf '%szq' "$keys"
+    wait_until '[ -s peak ]'
+  } | timeout 60 script -qefc "env time -f %M -o peak \"\$PROGRAM\" play $*" screen > /dev/null \
+    || { echo "play $* with the keys $keys didn't quit" >&2; exit 1; }
+  cat peak
+}
+
+# The game's own memory, and a huge page for the allocator's rounding.
+own=$(peak_of 'a?s' 2 4 4)
+fixed=$((own + 2048))
+failures=0
+
+# Takes a limit in MiB, keys and the periods.
+check() {
+  limit=$1 keys=$2
+  shift 2
+  peak=$(peak_of "$keys" "$@" --memory "$limit")
+  if [ "$peak" -gt $((limit * 1024 + fixed)) ]; then
+    echo "play $* --memory $limit took $peak KiB with the keys $keys"
+    failures=$((failures + 1))
+  fi
+}
+
+# One search finds a cycle of over a million beats, and the next fills the limit.
+check 64 'cgaefcs' 6 8 6 11 6 7 3058 3035 2863 3934
+
+# The path and the bounds grow together, and then the bounds are forgotten.
+check 32 'dgjgbg?s' 26 9 15 27 16 17 3 19 10 13 867270 981461 793479
+check 8 'biejjagijhc?s' 10 19 12 13 17 20 14 11 8 5 929826 291740
+
+# Hash tables are outgrown and freed in among the path's pages.
+check 16 'bghejh?s' 24 15 18 12 6 14 10 5 23 10 85936 66233 91575
+
+[ "$failures" = 0 ]
