@@ -52,4 +52,34 @@ check 8 'biejjagijhc?s' 10 19 12 13 17 20 14 11 8 5 929826 291740
 # Hash tables are outgrown and freed in among the path's pages.
 check 16 'bghejh?s' 24 15 18 12 6 14 10 5 23 10 85936 66233 91575
 
+# Draws tight acts with a few very slow plates, which make long paths, and some touches for each.
+# The generator is written out, so that every awk draws the same ones.
+awk '
+  function below(n) { seed = seed * 48271 % 2147483647; return seed % n }
+  BEGIN {
+    seed = 1
+    for (drawn = 0; drawn < 60;) {
+      quick = 6 + below(5); act = ""; load = 0
+      for (i = 0; i < quick; i++) { period = 3 + below(2 * quick); act = act " " period; load += 1 / period }
+      if (load < 0.85 || load > 0.94) continue
+      slowest = 2000 * 8 ^ below(4)
+      for (i = 2 + below(3); i > 0; i--) act = act " " (slowest / 2 + below(slowest / 2))
+      keys = ""
+      for (i = below(6); i > 0; i--) keys = keys sprintf("%c", 97 + below(quick))
+      print 8 * (1 + below(2)), keys "?s" act
+      drawn++
+    }
+  }' > games
+
+filled=0
+while read -r limit keys act; do
+  check "$limit" "$keys" $act
+  if [ "$peak" -gt $((limit * 1024)) ]; then filled=$((filled + 1)); fi
+done < games
+
+if [ "$filled" -lt 8 ]; then
+  echo "only $filled of the drawn games filled their limit, so they test little"
+  exit 1
+fi
+
 [ "$failures" = 0 ]
