@@ -32,6 +32,15 @@ pub type Outcome = found(Plan) | exhausted | out_of_memory
 
 pub data Search { outcome: Outcome, states: Size }
 
+// What's known of an act, with no plan. `endless` only saves a search for doom, and never becomes a
+// verdict.
+pub type Prospect = endless | doomed | open
+
+// The path's state at `repeated` comes back `beats` later.
+type Cycle { path: Pile<Step>, repeated: Size, beats: Size, spare_bytes: Int }
+
+type Ending = cycle(Cycle) | exhausted | out_of_memory
+
 type Step {
   state: State,
   order: Recency,
@@ -100,22 +109,57 @@ inline fn Trail.make_room(edit self, max_bytes: Size) -> Bool {
 
 // The timers have to be as `Layout.new` and `Recency.new` ask. A plan's plates are positions among
 // them.
-pub simd fn run(timers: [Timer], max_bytes: Size) -> Search {
+pub fn run(timers: [Timer], max_bytes: Size) -> Search {
   proved require timers.size > 0 and fate.is_position(layout.spins(timers))
   claim if result.outcome is :exhausted { fate.is_doomed(layout.spins(timers)) }
   claim if result.outcome is :found(plan) { plan.suits(layout.spins(timers)) }
 
   packing = Layout.new(timers)
+  (ending, states) = explore(packing, max_bytes)
+  outcome: Outcome = match ending {
+    :cycle(cycle) => unroll(packing, cycle.path, cycle.repeated, cycle.beats, cycle.spare_bytes)
+    :exhausted => :exhausted
+    :out_of_memory => :out_of_memory
+  }
+
+  Search { outcome, states }
+}
+
+// The same search as `run`, for a caller that has no use for a plan. One can have millions of
+// beats, and the allocator keeps their memory while the next search fills the limit.
+pub fn prospect(timers: [Timer], max_bytes: Size) -> (Prospect, Size) {
+  proved require timers.size > 0 and fate.is_position(layout.spins(timers))
+  claim if result.0 is :doomed { fate.is_doomed(layout.spins(timers)) }
+
+  (ending, states) = explore(Layout.new(timers), max_bytes)
+  match ending {
+    :cycle(_) => (:endless, states)
+    :exhausted => (:doomed, states)
+    :out_of_memory => (:open, states)
+  }
+}
+
+// Also returns how many states it entered.
+simd fn explore(packing: Layout, max_bytes: Size) -> (Ending, Size) {
+  proved require packing.fields.size > 0 and fate.is_position(packing.plates(packing.start))
+  claim if result.0 is :exhausted { fate.is_doomed(packing.plates(packing.start)) }
+  claim if result.0 is :cycle(cycle) {
+    cycle.beats > 0
+      and is_walk(packing, cycle.path, cycle.repeated + cycle.beats)
+      and cycle.path.item(cycle.repeated).state
+        == cycle.path.item(cycle.repeated + cycle.beats).state
+  }
+
   ahead = Lookahead.new(packing)
   slowest = packing.groups.size - 1
 
   at_start = ahead.outlook(packing.start)
   if at_start is :overbooked(beats) {
     proof fate.overbooked_is_doomed(packing.plates(packing.start), beats)
-    return Search { outcome: :exhausted, states: 1 }
+    return (:exhausted, 1)
   }
 
-  var trail = Trail.new(timers.size), depth: Size = 0, states: Size = 1
+  var trail = Trail.new(packing.fields.size), depth: Size = 0, states: Size = 1
   var step = enter(packing, ahead, packing.start, Recency.new(packing), at_start)
 
   loop {
@@ -129,10 +173,10 @@ pub simd fn run(timers: [Timer], max_bytes: Size) -> Search {
       proof all_moves_fail(packing, step)
       if depth == 0 {
         proof path_is_empty(packing, trail.path, step.state, step.touched())
-        return Search { outcome: :exhausted, states }
+        return (:exhausted, states)
       }
 
-      if not trail.make_room(max_bytes) { return Search { outcome: :out_of_memory, states } }
+      if not trail.make_room(max_bytes) { return (:out_of_memory, states) }
 
       trail.dead.add(packing, trail.shelf(step.order), step.bound)
       if step.touched() == slowest { trail.milestones.remove(step.state) }
@@ -179,7 +223,7 @@ pub simd fn run(timers: [Timer], max_bytes: Size) -> Search {
     step = enter(packing, ahead, state, order, outlook)
 
     if (states + 1) * state_bytes > max_bytes or not trail.make_room(max_bytes) {
-      return Search { outcome: :out_of_memory, states }
+      return (:out_of_memory, states)
     }
 
     if touched == slowest {
@@ -192,8 +236,14 @@ pub simd fn run(timers: [Timer], max_bytes: Size) -> Search {
         proof path_is_walk(packing, unfinished, trail.path, depth)
         trail.dead = DeadEnds.new()  // This leaves more room for the plan.
         spare_bytes = max_bytes - trail.peak_bytes()
-        outcome = unroll(packing, trail.path, earlier, depth - earlier, spare_bytes)
-        return Search { outcome, states }
+        cycle = Cycle {
+          path: take trail.path,
+          repeated: earlier,
+          beats: depth - earlier,
+          spare_bytes,
+        }
+
+        return (:cycle(cycle), states)
       }
 
       trail.milestones.put(state, depth)

@@ -41,6 +41,14 @@ test "with too little memory it gives up, and doesn't guess" {
   timers = fresh([2, 3, 500])
   expect run(timers, plenty).outcome is :exhausted
   expect run(timers, 4096).outcome is :out_of_memory
+  expect prospect(timers, 4096).0 is :open
+}
+
+test "a search for no plan ends as one for a plan does" (seeds: [(u8, u8); 5]) {
+  timers = timers_from(seeds, 12)
+  searched = run(timers, plenty)
+  expected: Prospect = if searched.outcome is :found(_) { :endless } else { :doomed }
+  expect prospect(timers, plenty) == (expected, searched.states)
 }
 
 test "forgetting its bounds to make room doesn't change the plan" {

@@ -3,7 +3,7 @@ import ./act { Period, Plate }
 import ./fate { Spin, are_doomed_alone, is_doomed }
 import ./layout { Timer, spins }
 import ./performance { Performance }
-import ./search { Plan }
+import ./search { Plan, Prospect }
 import ./shortening
 
 // Long periods are first tried at 8 bits, or at as many as fit. Few acts need a plate to wait
@@ -99,7 +99,7 @@ fn Solver.decide(edit self, timers: [Timer]) -> Verdict {
   if @search_shorter_periods(timers) is some(plan) { return :endless(plan) }
   if not layout.fits(timers) { return :undecided(:word_size) }
 
-  @search(timers, by_period(timers))
+  @search(timers)
 }
 
 // An easy act only needs each plate to be touched in turn, however many there are.
@@ -134,21 +134,18 @@ fn Solver.search_fewer_plates(edit self, timers: [Timer]) -> List<Plate>? {
     }
 
     if count == plates.size { break }
-    match @search(timers, plates[..count]) {
-      :doomed(_) => return blame(timers, plates[..count])
-      :undecided(_) => break
-      :endless(_) => {}
+    match @search_for_doom(sorted[..count]) {
+      :doomed => return blame(timers, plates[..count])
+      :open => break
+      :endless => {}
     }
   }
 
   none
 }
 
-// What's known of an act from its start, without searching it. `endless` only saves a search for
-// doom, and never becomes a verdict.
-type Prospect = endless | doomed | open
-
-// The timers have to be in `by_period`'s order, and to fit in a word.
+// What's known of an act from its start, without searching it. The timers have to be in
+// `by_period`'s order, and to fit in a word.
 fn Solver.prospect(edit self, timers: [Timer]) -> Prospect {
   claim if result is :doomed { is_doomed(spins(timers)) }
   claim if result is :open { timers.size > 0 }
@@ -164,13 +161,7 @@ fn Solver.prospect(edit self, timers: [Timer]) -> Prospect {
   if is_overloaded(others) { return :doomed }
 
   var theirs = @prospect(others)
-  if theirs is :open {
-    theirs = match @search(others, all_plates(others)) {
-      :endless(_) => :endless
-      :doomed(_) => :doomed
-      :undecided(_) => :open
-    }
-  }
+  if theirs is :open { theirs = @search_for_doom(others) }
 
   // A plate of period 2 fits between the touches of any routine for the others. A slower one may
   // not.
@@ -205,7 +196,7 @@ fn Solver.search_shorter_periods(edit self, timers: [Timer]) -> Plan? {
 
     if not layout.fits(capped) { continue }
     if capped == timers or is_overloaded(capped) { return none }
-    :endless(plan) = @search(capped, by_period(capped)) else return none
+    :endless(plan) = @search(capped) else return none
     proof fate.more_time_keeps_plan(
       spins(capped),
       spins(timers),
@@ -276,15 +267,21 @@ fn blame(timers: [Timer], plates: [Plate]) -> List<Plate> {
   culprits
 }
 
-// Searches as if these were the only plates. They have to be in `by_period`'s order.
-fn Solver.search(edit self, timers: [Timer], plates: [Plate]) -> Verdict {
-  proved require plates.size > 0 and is_searchable(timers, plates)
-  claim if result is :doomed(_) or fate.is_whole_row(plates, timers.size) {
-    is_right(result, spins(timers))
-  }
+// The timers have to be in `by_period`'s order.
+fn Solver.search_for_doom(edit self, timers: [Timer]) -> Prospect {
+  proved require timers.size > 0 and fate.is_position(spins(timers))
+  claim if result is :doomed { is_doomed(spins(timers)) }
 
-  claim if result is :doomed(_) { are_doomed_alone(spins(timers), plates) }
+  (found, states) = search.prospect(timers, @max_bytes)
+  @states += states
+  found
+}
 
+fn Solver.search(edit self, timers: [Timer]) -> Verdict {
+  proved require timers.size > 0
+  claim is_right(result, spins(timers))
+
+  plates = by_period(timers)
   chosen = plates.map(plate => timers[plate])
   prove spins(chosen) == fate.only(spins(timers), plates)
   searched = search.run(chosen, @max_bytes)
@@ -293,18 +290,15 @@ fn Solver.search(edit self, timers: [Timer], plates: [Plate]) -> Verdict {
     :found(plan) => {
       opening = plan.opening.map(position => plates[position])
       routine = plan.routine.map(position => plates[position])
-      proof if fate.is_whole_row(plates, timers.size) {
-        fate.plan_carries_over(
-          spins(chosen),
-          spins(timers),
-          plates,
-          plan.opening,
-          plan.routine,
-          opening,
-          routine,
-        )
-      }
-
+      proof fate.plan_carries_over(
+        spins(chosen),
+        spins(timers),
+        plates,
+        plan.opening,
+        plan.routine,
+        opening,
+        routine,
+      )
       :endless(Plan { opening, routine })
     }
     :exhausted => :doomed(:exhausted(blame(timers, plates)))

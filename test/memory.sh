@@ -36,7 +36,7 @@ check 128 Undecided 3 4 4 1000000000
 check 16 Undecided 13 9 29 28 21 11 6 24 24 14 20 22 8 20
 check 16 Undecided 24 27 29 29 15 9 25 7 8 16 9 10 13
 
-# A plan of up to a million beats for all but the slowest plate, which once passed the limit.
+# A cycle of up to a million beats for all but the slowest plate, and then a search of them all.
 check 16 Undecided 9 10 12 12 12 20 20 20 20 7 7 124853
 check 32 Undecided 9 10 12 12 12 20 20 20 20 7 7 124853
 check 4 Undecided 16 14 14 9 9 9 9 9 10 10 43723
