@@ -9,6 +9,7 @@ import ./pile { Pile }
 import ./word_map { WordMap }
 
 const block_words = 16
+const block_bytes = 8 * block_words
 const link = block_words - 1
 const no_block = u64.max_value()
 
@@ -19,7 +20,7 @@ const free: Bound = 0
 type Block = [u64; block_words]
 
 // Each shelf's number leads to its newest block.
-pub type DeadEnds { shelves: WordMap, blocks: Pile<Block> }
+pub type DeadEnds { shelves: WordMap, blocks: Pile<Block, block_bytes> }
 
 pub spec fn DeadEnds.are_dead(self, packing: Layout) -> Bool {
   every at in 0..@blocks.size { is_dead_block(packing, @blocks.item(at)) }
@@ -36,9 +37,7 @@ pub fn DeadEnds.new() -> DeadEnds {
 }
 
 // The most that it takes while one more bound is added.
-pub inline fn DeadEnds.peak_bytes(self) -> Int {
-  @shelves.peak_bytes() + @blocks.peak_bytes(block_words * 8)
-}
+pub inline fn DeadEnds.peak_bytes(self) -> Int { @shelves.peak_bytes() + @blocks.peak_bytes() }
 
 // Returns a bound from the shelf that covers the state.
 pub inline fn DeadEnds.find(self, packing: Layout, shelf: u64, state: State) -> Bound? {

@@ -37,7 +37,7 @@ pub data Search { outcome: Outcome, states: Size }
 pub type Prospect = endless | doomed | open
 
 // The path's state at `repeated` comes back `beats` later.
-type Cycle { path: Pile<Step>, repeated: Size, beats: Size, spare_bytes: Int }
+type Cycle { path: Steps, repeated: Size, beats: Size, spare_bytes: Int }
 
 type Ending = cycle(Cycle) | exhausted | out_of_memory
 
@@ -52,6 +52,8 @@ type Step {
 inline fn Step.touched(self) -> GroupId { @order.group_at(0) }
 
 const step_bytes = 32
+
+type Steps = Pile<Step, step_bytes>
 
 // A touch in a plan takes a word, and up to two more while the plan is copied or put into words.
 const plate_bytes = 24
@@ -69,7 +71,7 @@ const max_shelf_plates = 7
 
 // All of the memory that grows with a search.
 type Trail {
-  path: Pile<Step>,
+  path: Steps,
   // Every cycle touches the slowest group, so it's enough to look for a repeat just after that.
   // These are the depths of those states on the path.
   milestones: WordMap,
@@ -90,7 +92,7 @@ inline fn Trail.shelf(self, order: Recency) -> u64 { order.latest(@shelf_plates)
 
 // The most that it takes while one more state is entered or dies.
 inline fn Trail.peak_bytes(self) -> Int {
-  @path.peak_bytes(step_bytes) + @milestones.peak_bytes() + @dead.peak_bytes()
+  @path.peak_bytes() + @milestones.peak_bytes() + @dead.peak_bytes()
 }
 
 // Returns false if one more state could pass the limit. Bounds can be learned again, so it forgets
@@ -311,13 +313,7 @@ inline fn enter(
 // Turns a path whose state at `repeated` comes back `beats` later into touches of single plates. A
 // group's plates take turns, so the cycle is played until each group is back at the plate that it
 // began with.
-fn unroll(
-  packing: Layout,
-  path: Pile<Step>,
-  repeated: Size,
-  beats: Size,
-  spare_bytes: Int,
-) -> Outcome {
+fn unroll(packing: Layout, path: Steps, repeated: Size, beats: Size, spare_bytes: Int) -> Outcome {
   proved require beats > 0 and is_walk(packing, path, repeated + beats)
   proved require path.item(repeated).state == path.item(repeated + beats).state
   claim result is not :exhausted
@@ -368,7 +364,7 @@ fn unroll(
 }
 
 // The fewest laps of the cycle in which each group's plates all get the same number of turns.
-fn laps_to_return(groups: [Group], path: Pile<Step>, start: Size, beats: Size) -> Int {
+fn laps_to_return(groups: [Group], path: Steps, start: Size, beats: Size) -> Int {
   proved require start + beats < path.size
   claim result >= 1
   claim every id in 0..groups.size {
@@ -390,7 +386,7 @@ fn laps_to_return(groups: [Group], path: Pile<Step>, start: Size, beats: Size) -
 // and `before` is where the plates were before any of `touches`.
 fn take_turns(
   packing: Layout,
-  path: Pile<Step>,
+  path: Steps,
   start: Size,
   beats: Size,
   edit turns: [Int],

@@ -60,7 +60,7 @@ test "forgetting its bounds to make room doesn't change the plan" {
 
 test "a routine that wouldn't fit in memory isn't written out" {
   packing = Layout.new(fresh([3, 3, 3]))
-  var path = Pile<Step>()
+  var path = Steps()
   for depth in 0..2 {
     path.put(depth, Step { state: 1, order: Recency.new(packing), untried: 0, bound: 1 })
   }

@@ -45,13 +45,7 @@ spec fn leads_to(packing: Layout, step: Step, touched: GroupId, state: State) ->
 }
 
 // The path's first `depth` steps lead from the start to the state, which this touch reached.
-spec fn is_path(
-  packing: Layout,
-  path: Pile<Step>,
-  depth: Int,
-  state: State,
-  touched: GroupId,
-) -> Bool {
+spec fn is_path(packing: Layout, path: Steps, depth: Int, state: State, touched: GroupId) -> Bool {
   opaque
 
   if depth <= 0 { return state == packing.start }
@@ -63,17 +57,11 @@ spec fn is_path(
     }
 }
 
-proof fn path_is_empty(packing: Layout, path: Pile<Step>, state: State, touched: GroupId) {
+proof fn path_is_empty(packing: Layout, path: Steps, state: State, touched: GroupId) {
   claim is_path(packing, path, 0, state, touched) == (state == packing.start)
 }
 
-proof fn path_shrinks(
-  packing: Layout,
-  path: Pile<Step>,
-  depth: Int,
-  state: State,
-  touched: GroupId,
-) {
+proof fn path_shrinks(packing: Layout, path: Steps, depth: Int, state: State, touched: GroupId) {
   require depth > 0, is_path(packing, path, depth, state, touched)
   claim depth <= path.size
     and leads_to(packing, path.item(depth - 1), touched, state)
@@ -88,8 +76,8 @@ proof fn path_shrinks(
 
 proof fn path_grows(
   packing: Layout,
-  path: Pile<Step>,
-  longer: Pile<Step>,
+  path: Steps,
+  longer: Steps,
   depth: Int,
   state: State,
   touched: GroupId,

@@ -2,7 +2,7 @@
 part of search
 
 // The path's steps, up to the one at `last`, are positions that follow from the start by its moves.
-spec fn is_walk(packing: Layout, path: Pile<Step>, last: Int) -> Bool {
+spec fn is_walk(packing: Layout, path: Steps, last: Int) -> Bool {
   0 <= last < path.size
     and path.item(0).state == packing.start
     and fate.is_position(packing.plates(packing.start))
@@ -17,7 +17,7 @@ spec fn is_move(packing: Layout, state: State, touched: Int, next: State) -> Boo
   is_safe(packing, state, touched) and packing.plates(next) == after_move(packing, state, touched)
 }
 
-proof fn path_is_walk(packing: Layout, path: Pile<Step>, longer: Pile<Step>, depth: Int) {
+proof fn path_is_walk(packing: Layout, path: Steps, longer: Steps, depth: Int) {
   require 0 < depth < longer.size,
     depth <= path.size,
     every at in 0..depth { longer.item(at) == path.item(at) }
@@ -27,7 +27,7 @@ proof fn path_is_walk(packing: Layout, path: Pile<Step>, longer: Pile<Step>, dep
 }
 
 // How many of the moves in these beats touch the group.
-spec fn turns_in(path: Pile<Step>, start: Int, beats: Int, id: Int) -> Int {
+spec fn turns_in(path: Steps, start: Int, beats: Int, id: Int) -> Int {
   decreases beats
   claim result >= 0
 
