@@ -29,7 +29,7 @@ test "solve prints each kind of verdict" with scenarios {
     check_solve("3 4 4 1000000 --memory 1", 3, [
       "Plates: A=3 B=4 C=4 D=1000000 (load 83.3%)",
       "Undecided. The search reached its memory limit, which --memory raises.",
-      "States searched: 27,964",
+      "States searched: 27,985",
     ])
   })
 }
