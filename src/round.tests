@@ -75,3 +75,8 @@ test "after any play, the hints win if anything can" (seeds: [u8; 4], moves: Lis
   round.follow_hints()
   expect (round.win is not none) == lasts
 }
+
+test "a key can be held down until a slow plate falls" {
+  round = played([2, 3000], touching(List.filled(3000, 0)))
+  expect round.performance.has_crashed() and round.performance.touches.size == 3000
+}
