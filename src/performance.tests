@@ -20,3 +20,19 @@ test "a routine is found as soon as one lap of it has been played" {
   expect performed([2, 4, 4], [0, 1, 0, 2]).closing_routine() == [0, 1, 0, 2]
   expect performed([3, 9], [0, 0, 0, 1]).closing_routine() == [0, 1]
 }
+
+// Any work that grows with the square of this many touches runs out of steps.
+const long_show = 100_000
+
+// The quick plates take turns. The slow one, which is last, is touched once or never.
+test "a touch is quick however long the performance is" (quick_seed: u8, slow_touch: u16?) {
+  quick = 1 + quick_seed % 4
+  var touches: List<Plate> = List.filled_by(long_show, beat => beat % quick)
+  if slow_touch is some(beat) { touches.insert(Int(beat) + quick, quick) }
+
+  periods = List.filled(quick, Period(quick + 1)) + [2 * long_show]
+  var performance = Performance { periods, touches }
+  performance.touch(long_show % quick)
+  expect not performance.has_crashed()
+  expect (performance.closing_routine() is none) == (slow_touch is none)
+}
