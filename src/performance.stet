@@ -1,4 +1,6 @@
 // One attempt at an act: the touches so far, and what they mean for each plate.
+part proofs/performance
+
 import ./act { Period, Plate }
 import ./fate { Spin }
 
@@ -16,6 +18,7 @@ pub fn Performance.time_left(self, plate: Plate) -> Int {
   require plate < @periods.size
   claim result <= @periods[plate] and result == @plates()[plate].time_left
   claim (result <= 0) == is_neglected(@touches, plate, @periods[plate])
+  claim is_untouched(@touches, plate, @touches.size - (@periods[plate] - result), @touches.size)
 
   last_touch = @touches.find_last_where(touched => touched == plate) else -1
   proof fate.time_since_touch(fate.at_start(@periods), @touches, plate, last_touch)
@@ -62,8 +65,32 @@ pub fn Performance.closing_routine(self) -> List<Plate>? {
   claim (result is none)
     == every start in 0..@touches.size { not act.lasts_forever(@periods, @touches[start..]) }
 
+  // Checking every start in full would make each touch slower than the last. A routine has to come
+  // back to each plate before it falls, which is quick to tell and rules out all that would fail.
+  times = List.filled_by(@periods.size, plate => @time_left(plate))
+  var next_touches = List.filled(@periods.size, @touches.size)
   for start in reverse 0..@touches.size {
-    if act.is_endless(@periods, @touches[start..]) { return copy @touches[start..] }
+    invariant next_touches.size == @periods.size
+    invariant every plate, next in next_touches { is_untouched(@touches, plate, start, next) }
+    invariant every later in start..@touches.size {
+      not act.lasts_forever(@periods, @touches[later..])
+    }
+
+    next_touches[@touches[start]] = start
+    is_in_time = every plate, next in next_touches {
+      next < @touches.size and next - start < times[plate]
+    }
+
+    prove every plate, next in next_touches {
+      if act.never_drops(@touches[start..], plate, @periods[plate]) {
+        next < @touches.size and next - start < times[plate]
+      }
+    } by {
+      waited = @periods[plate] - times[plate]
+      comes_too_late(@touches, plate, @periods[plate], start, next, waited)
+    }
+
+    if is_in_time and act.is_endless(@periods, @touches[start..]) { return copy @touches[start..] }
   }
 
   none
