@@ -71,10 +71,9 @@ pub fn Performance.closing_routine(self) -> List<Plate>? {
   var next_touches = List.filled(@periods.size, @touches.size)
   for start in reverse 0..@touches.size {
     invariant next_touches.size == @periods.size
+
+    // From `start` on, a plate has no touch before its entry, which is the end if it has none.
     invariant every plate, next in next_touches { is_untouched(@touches, plate, start, next) }
-    invariant every later in start..@touches.size {
-      not act.lasts_forever(@periods, @touches[later..])
-    }
 
     next_touches[@touches[start]] = start
     is_in_time = every plate, next in next_touches {

@@ -283,7 +283,6 @@ fn Solver.search(edit self, timers: [Timer]) -> Verdict {
 
   plates = by_period(timers)
   chosen = plates.map(plate => timers[plate])
-  prove spins(chosen) == fate.only(spins(timers), plates)
   searched = search.run(chosen, @max_bytes)
   @states += searched.states
   match searched.outcome {

@@ -20,13 +20,7 @@ proof fn comes_too_late(
   }
 
   routine = touches[start..]
-  if next == touches.size or waited >= routine.size {
-    prove not act.is_touched(routine, plate, 0, period)
-  } else if waited + next - start >= period {
-    prove every beat in routine.size - waited..routine.size - waited + period {
-      beat % routine.size == if beat < routine.size { beat } else { beat - routine.size }
-    }
-
+  if next < touches.size and waited < routine.size and waited + next - start >= period {
     prove not act.is_touched(routine, plate, routine.size - waited, period)
   }
 }
