@@ -4,7 +4,14 @@
 - The spec doesn't say how a beat is counted. Here a plate of period p needs a touch in every p
   beats in a row, as in pinwheel scheduling, and all plates start as if they had just been touched.
 - The spec doesn't say what happens to an act that doesn't fit in one machine word. Here sound
-  shortcuts are tried, and if none settles it, it's undecided.
+  shortcuts are tried, and if none settles it, it's undecided. That includes easy acts: a plate of
+  period 3 with fifteen of 100 has a load of 48%. With sixteen plates of 20, a review can't say which
+  touch went wrong, even after a crash. Should the solver have more shortcuts, or a wider state?
+- The spec doesn't say whether a search can be interrupted. Here the game answers no key, not even
+  q or Ctrl-C, until the solver is done, which on a hard act of 13 plates can take a minute. Should
+  a key cancel it?
+- The spec doesn't name a smallest screen. Here the chart comes first, so with fewer rows than the
+  plates plus five, the game's answers can't be seen. Should they come before the chart?
 
 ## Rules that must always hold
 1. A routine that I'm offered keeps every plate up, however often I repeat it.
@@ -12,7 +19,8 @@
 3. The solver stays within its memory limit, and if it gets there it says "undecided" and doesn't guess.
 4. A plate falls when I've left it longer than its period, and never sooner or later.
 5. I only win with a routine that really is endless, or by calling an act doomed that really is.
-6. While my act can still be saved, following the hints never drops a plate, and ends in a win.
+6. While my act can still be saved, following the hints never drops a plate, and ends in a win,
+   unless the solver can't decide the first hint.
 
 ## Other rules
 - A beat passes only when a plate is touched. There's no clock, and no way to skip a beat.
@@ -26,4 +34,6 @@
 - Each state that a search enters counts as at least 16 bytes against the memory limit, even once
   its memory is reused. So the limit also bounds the time, and can be reached with memory to spare.
 - A plan counts as 24 bytes a beat against the memory limit. If it doesn't fit, the act is undecided.
+  The plans that the game keeps, for its hints and its latest review, come on top of the limit.
+- The hints needn't be the quickest way to a win. On the last level it can take over 90 of them.
 - Playing needs a terminal, and exits with 1 without one. Ctrl-C exits with 130.
