@@ -35,3 +35,27 @@ pub fn performed(periods: [Period], touches: [Plate]) -> Performance {
   for plate in touches { performance.touch(plate) }
   performance
 }
+
+// Draws an act of one more plate than there are seeds, whose periods, rounded down to powers of
+// two, have a load of at most 100%. Each seed splits one plate's beats with a new plate. Then a
+// period may grow to just short of its double, or far beyond it.
+pub fn easy_act(seeds: [(u8, u8)]) -> List<Period> {
+  var periods: List<Period> = [1]
+  for (split, place) in seeds {
+    halved = split % periods.size
+    periods[halved] *= 2
+    periods.insert(place % (periods.size + 1), periods[halved])
+  }
+
+  for plate, (a, b) in seeds {
+    periods[plate] = match b / 16 % 8 {
+      0..=2 => periods[plate]
+      3 | 4 => periods[plate] + a % periods[plate]
+      5 => 2 * periods[plate] - 1
+      6 => periods[plate] << (a % 32)
+      else => Int.max_value()
+    }
+  }
+
+  periods
+}

@@ -1,4 +1,4 @@
-import ./helpers { all_acts }
+import ./helpers { all_acts, easy_act }
 import ./plain
 
 const plenty = 1 << 28
@@ -79,4 +79,18 @@ test "after any play, the hints win if anything can" (seeds: [u8; 4], moves: Lis
 test "a key can be held down until a slow plate falls" {
   round = played([2, 3000], touching(List.filled(3000, 0)))
   expect round.performance.has_crashed() and round.performance.touches.size == 3000
+}
+
+test "a call, a review and a hint all know that an easy wide act is endless" (
+  seeds: [(u8, u8); 15],
+) {
+  var round = Round.new(easy_act(seeds))
+  round.apply(:call_doomed, 1 << 20)
+  expect round.remark == :wrong_call
+
+  round.apply(:ask, 1 << 20)
+  expect round.remark is some(:reviewed(review)) and review.attempt == :still_alive
+
+  round.apply(:hint, 1 << 20)
+  expect round.remark is some(:hint(_))
 }

@@ -1,5 +1,5 @@
 import ./act { Period }
-import ./helpers { all_acts, fresh }
+import ./helpers { all_acts, easy_act, fresh }
 import ./plain
 
 const plenty = 1 << 28
@@ -119,4 +119,12 @@ test "the check of an opening refuses one that drops a plate" {
   timers = [Timer { period: 2, time_left: 2 }, Timer { period: 4, time_left: 1 }]
   expect reaches_routine(timers, Plan { opening: [1], routine: [0, 1] })
   expect not reaches_routine(timers, Plan { opening: [], routine: [0, 1] })
+}
+
+test "up to 16 plates get a routine if their rounded periods leave room" (seeds: [(u8, u8); 15]) {
+  periods = easy_act(seeds[..each(9, 12, 15)])
+  verdict = solve(Performance.new(periods), 1 << 20).verdict
+  :endless(plan) = verdict else panic("it has a routine")
+  times = periods.map(period => Int(period))
+  expect plain.survives(times, times, ints(plan.opening), ints(plan.routine))
 }
