@@ -1,12 +1,6 @@
 # Notes
 
 ## Open questions about the spec
-- The spec doesn't say how a beat is counted. Here a plate of period p needs a touch in every p
-  beats in a row, as in pinwheel scheduling, and all plates start as if they had just been touched.
-- The spec doesn't say what happens to an act that doesn't fit in one machine word. Here sound
-  shortcuts are tried, and if none settles it, it's undecided. That includes easy acts: a plate of
-  period 3 with fifteen of 100 has a load of 48%. With sixteen plates of 20, a review can't say which
-  touch went wrong, even after a crash. Should the solver have more shortcuts, or a wider state?
 - The spec doesn't say whether a search can be interrupted. Here the game answers no key, not even
   q or Ctrl-C, until the solver is done, which on a hard act of 13 plates can take a minute. Should
   a key cancel it?
@@ -14,8 +8,8 @@
   plates plus five, the game's answers can't be seen. Should they come before the chart?
 
 ## Rules that must always hold
-1. A routine that I'm offered keeps every plate up, however often I repeat it.
-2. An act is only called doomed if no routine exists.
+1. A routine that I'm offered keeps every plate up, however often I repeat it, and however wide the act.
+2. An act is only called doomed if no routine exists, however wide it is.
 3. The solver stays within its memory limit, and if it gets there it says "undecided" and doesn't guess.
 4. A plate falls when I've left it longer than its period, and never sooner or later.
 5. I only win with a routine that really is endless, or by calling an act doomed that really is.
@@ -23,12 +17,18 @@
    unless the solver can't decide the first hint.
 
 ## Other rules
+- A plate of period p needs a touch in every p beats in a row, and all plates start as if they had
+  just been touched.
 - A beat passes only when a plate is touched. There's no clock, and no way to skip a beat.
 - A call of doom is about the act from its start, so crashing an act doesn't make the call right.
 - A hint, asking the solver before a win, and a wrong call all count as help, even after a restart.
 - Each level keeps its touches and its best star until the program ends. Nothing is saved.
 - A routine is shortened where that's easy, but needn't be the shortest. The game only spells out
   one of up to 60 beats, while `solve` prints any.
+- In a routine from rounding, "fastest first" goes by the real periods, and the slowest plate also
+  gets the beats that are left free. The lap ends at the first power of two with room for every
+  plate, and that's the length that counts against the memory limit. In the middle of an act, it's
+  used if it gets to every plate in time.
 - "States searched" adds up the states entered by all the searches for one act, shortcuts included.
   It's 0 if a shortcut needs no search.
 - Each state that a search enters counts as at least 16 bytes against the memory limit, even once

@@ -56,7 +56,7 @@ const step_bytes = 32
 type Steps = Pile<Step, step_bytes>
 
 // A touch in a plan takes a word, and up to two more while the plan is copied or put into words.
-const plate_bytes = 24
+pub const plate_bytes = 24
 
 // What a state counts for against the memory limit, even once its bound is replaced or forgotten.
 // Otherwise a search could go on for hours within the limit.

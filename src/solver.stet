@@ -1,5 +1,6 @@
 // Decides whether a performance can go on forever, by shortcuts or else by the search.
 import ./act { Period, Plate }
+import ./doubling
 import ./fate { Spin, are_doomed_alone, is_doomed }
 import ./layout { Timer, spins }
 import ./performance { Performance }
@@ -63,6 +64,8 @@ fn shorten(periods: [Period], timers: [Timer], edit plan: Plan) {
     plan = Plan { opening: plan.opening + plan.routine[..start], routine: stretch }
   }
 
+  if plan.opening.is_empty() { return }
+
   direct = Plan { opening: [], routine: plan.routine }
   if reaches_routine(timers, direct) { plan = direct }
 }
@@ -97,9 +100,27 @@ fn Solver.decide(edit self, timers: [Timer]) -> Verdict {
   if @search_fewer_plates(timers) is some(culprits) { return :doomed(:exhausted(culprits)) }
 
   if @search_shorter_periods(timers) is some(plan) { return :endless(plan) }
-  if not layout.fits(timers) { return :undecided(:word_size) }
 
-  @search(timers)
+  // Rounding comes last, so that an act that the search decides keeps the search's routine.
+  searched: Verdict = if layout.fits(timers) { @search(timers) } else { :undecided(:word_size) }
+  if searched is :undecided(_) and by_rounding(timers, @max_bytes) is some(verdict) {
+    return verdict
+  }
+
+  searched
+}
+
+// An act of any width has a routine if its periods leave room when they're rounded down to powers
+// of two.
+fn by_rounding(timers: [Timer], max_bytes: Size) -> Verdict? {
+  proved require timers.size > 0
+  claim if result is some(verdict) { is_right(verdict, spins(timers)) }
+
+  plates = by_period(timers)
+  beats = try doubling.lap_length(timers, plates)
+  if beats > max_bytes / search.plate_bytes { return :undecided(:memory) }
+
+  :endless(Plan { opening: [], routine: try doubling.routine(timers, plates, beats) })
 }
 
 // An easy act only needs each plate to be touched in turn, however many there are.
@@ -245,7 +266,7 @@ fn all_plates(timers: [Timer]) -> List<Plate> {
 
 // Returns the plates in the order that the search needs.
 fn by_period(timers: [Timer]) -> List<Plate> {
-  claim fate.is_whole_row(result, timers.size) and is_searchable(timers, result)
+  claim doubling.is_fastest_first(timers, result) and is_searchable(timers, result)
 
   plates = all_plates(timers).sorted_by(plate => (timers[plate].period, timers[plate].time_left))
   plates

@@ -121,6 +121,22 @@ test "the check of an opening refuses one that drops a plate" {
   expect not reaches_routine(timers, Plan { opening: [], routine: [0, 1] })
 }
 
+test "rounding settles an act whose search runs out of memory, and adds no states" {
+  timers = fresh([2, 4, 8, 8])
+  searched = search.run(timers, 8 * 24)
+  expect searched.outcome is :out_of_memory
+
+  plan = Plan { opening: [], routine: [0, 1, 0, 2, 0, 1, 0, 3] }
+  performance = Performance.new([2, 4, 8, 8])
+  expect solve(performance, 8 * 24) == Answer { verdict: :endless(plan), states: searched.states }
+  expect solve(performance, 8 * 24 - 1).verdict == :undecided(:memory)
+}
+
+test "the longest routine that rounding can ask for is too long for any limit" {
+  periods = List.filled_by(62, power => Period(2 << power)) + [Int.max_value()]
+  expect solve(Performance.new(periods), 1 << 56).verdict == :undecided(:memory)
+}
+
 test "up to 16 plates get a routine if their rounded periods leave room" (seeds: [(u8, u8); 15]) {
   periods = easy_act(seeds[..each(9, 12, 15)])
   verdict = solve(Performance.new(periods), 1 << 20).verdict

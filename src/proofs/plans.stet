@@ -331,7 +331,7 @@ pub proof fn stretch_is_plan(
   join_touches(plates, opening, replay)
 }
 
-proof fn lap_has_touch(routine: [Plate], beat: Int, start: Int, beats: Int) {
+pub proof fn lap_has_touch(routine: [Plate], beat: Int, start: Int, beats: Int) {
   require 0 <= beat < routine.size <= beats, 0 <= start < routine.size
   claim act.is_touched(routine, routine[beat], start, beats)
 
