@@ -58,6 +58,8 @@ type Steps = Pile<Step, step_bytes>
 // A touch in a plan takes a word, and up to two more while the plan is copied or put into words.
 pub const plate_bytes = 24
 
+pub spec fn Plan.bytes(self) -> Int { (@opening.size + @routine.size) * plate_bytes }
+
 // What a state counts for against the memory limit, even once its bound is replaced or forgotten.
 // Otherwise a search could go on for hours within the limit.
 const state_bytes = 16
@@ -115,6 +117,7 @@ pub fn run(timers: [Timer], max_bytes: Size) -> Search {
   proved require timers.size > 0 and fate.is_position(layout.spins(timers))
   claim if result.outcome is :exhausted { fate.is_doomed(layout.spins(timers)) }
   claim if result.outcome is :found(plan) { plan.suits(layout.spins(timers)) }
+  claim if result.outcome is :found(plan) { plan.bytes() <= max_bytes }
 
   packing = Layout.new(timers)
   (ending, states) = explore(packing, max_bytes)
@@ -147,6 +150,7 @@ simd fn explore(packing: Layout, max_bytes: Size) -> (Ending, Size) {
   claim if result.0 is :exhausted { fate.is_doomed(packing.plates(packing.start)) }
   claim if result.0 is :cycle(cycle) {
     cycle.beats > 0
+      and cycle.spare_bytes <= max_bytes
       and is_walk(packing, cycle.path, cycle.repeated + cycle.beats)
       and cycle.path.item(cycle.repeated).state
         == cycle.path.item(cycle.repeated + cycle.beats).state
@@ -318,6 +322,7 @@ fn unroll(packing: Layout, path: Steps, repeated: Size, beats: Size, spare_bytes
   proved require path.item(repeated).state == path.item(repeated + beats).state
   claim result is not :exhausted
   claim if result is :found(plan) { plan.suits(packing.plates(packing.start)) }
+  claim if result is :found(plan) { plan.bytes() <= spare_bytes }
 
   // The path may have come onto the cycle some way before the repeat was noticed.
   var start = repeated
@@ -339,6 +344,7 @@ fn unroll(packing: Layout, path: Steps, repeated: Size, beats: Size, spare_bytes
 
   spec (at_cycle, earlier_turns) = (fate.after_touches(at_start, opening), turns)
   for lap in 0..laps {
+    invariant routine.size == lap * beats
     invariant is_played(packing, at_cycle, routine, turns, path.item(start).state)
     invariant every id in 0..turns.size {
       turns[id] == earlier_turns[id] + lap * turns_in(path, start, beats, id)

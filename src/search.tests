@@ -69,6 +69,24 @@ test "a routine that wouldn't fit in memory isn't written out" {
   expect unroll(packing, path, 0, 1, 71) is :out_of_memory
 }
 
+// The least limit at which this is true, if it's true at every larger one.
+fn fewest_bytes(is_enough: fn(Size) -> Bool) -> Size {
+  var too_few = 0, enough = plenty
+  while enough - too_few > 1 {
+    middle = (too_few + enough) / 2
+    if is_enough(middle) { enough = middle } else { too_few = middle }
+  }
+
+  enough
+}
+
+test "a plan needs room beside the path that it's written out from" {
+  timers = fresh([3, 3, 3])
+  for_cycle = fewest_bytes(limit => prospect(timers, limit).0 is :endless)
+  expect run(timers, for_cycle).outcome is :out_of_memory
+  expect fewest_bytes(limit => run(timers, limit).outcome is :found(_)) >= for_cycle + 3 * 24
+}
+
 // The plan has to make the same touches as the first cycle of a search that learns no bounds.
 fn check_against_every_state(timers: [Timer]) {
   outcome = run(timers, plenty).outcome

@@ -43,3 +43,12 @@ check 4 Undecided 16 14 14 9 9 9 9 9 10 10 43723
 
 # A long path, and then a routine to print.
 check 8 Endless 15 15 15 15 15 14 12 6 11 11 11 53145
+
+# A routine of 1,048,576 beats, which counts as 24 MiB, and then one of four times that.
+powers_of_two() { awk -v last="$1" 'BEGIN { for (p = 2; p <= last; p *= 2) print p }'; }
+check 24 'Endless. Repeat 1,048,576 beats' $(powers_of_two 1048576) 1048576
+check 23 Undecided $(powers_of_two 1048576) 1048576
+check 96 'Endless. Repeat 4,194,304 beats' $(powers_of_two 4194304) 4194304
+
+# The same length, where the fast plates have names of three letters.
+check 24 'Endless. Repeat 1,048,576 beats' $(yes 1048576 | head -n 1024) $(powers_of_two 1024)
