@@ -37,3 +37,11 @@ test "it says whether the act could have lasted" {
 test "a long routine is never shown in part" {
   expect said_after([2, 4, 8, 16, 32, 64, 64], "", :ask).contains("64 beats, too many to show")
 }
+
+test "a review finds a plain mistake in an act that's too wide to search" {
+  periods = List<Period>.filled(16, 20)
+  expect said_after(periods, "0".repeat(20), :ask)
+    .starts_with("You lost it on beat 6 by touching A, where B would have done.")
+  expect said_after(periods, "0".repeat(5), :hint) == "Try B."
+  expect said_after(periods, "0".repeat(6), :hint).starts_with("From here a crash is certain.")
+}
