@@ -114,6 +114,11 @@ pub spec fn demand(plates: [Spin], beats: Int) -> Int {
   plates.sum(plate => touches_needed(plate, beats))
 }
 
+// Whether more plates need a touch within this many beats than there are beats.
+pub spec fn is_crowded(plates: [Spin], beats: Int) -> Bool {
+  beats >= 0 and plates.count(plate => plate.time_left <= beats) > beats
+}
+
 // An act that's doomed from its start has no routine.
 pub proof fn doomed_has_no_routine(periods: [Period], routine: [Plate]) {
   require routine.size <= 1 << 48  // as every list that a program can hold is

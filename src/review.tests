@@ -41,3 +41,24 @@ test "the plain search agrees with a review" (seeds: [u8; 4], touches: List<u8>)
     some(:unknown) => panic("a small act needs little memory")
   }
 }
+
+// Whether more than k plates have at most k beats left, for some k.
+fn is_crowded(performance: Performance) -> Bool {
+  times = List.filled_by(performance.periods.size, plate => performance.time_left(plate))
+  any beats in 0..times.size { times.count(time => time <= beats) > beats }
+}
+
+// No period is shorter than the row, so every position that isn't crowded can be saved.
+test "a review blames the touch that crowded a wide act" (seeds: [u8; 16], touches: [u8; 40]) {
+  periods = seeds.map(seed => act.Period(16 + seed % 12))
+  performance = performed(periods, touches[..each(10, 20, 40)].map(touch => Int(touch % 16)))
+  attempt = of(performance, 1 << 20).attempt
+  if not is_crowded(performance) {
+    expect attempt == :still_alive
+    return
+  }
+
+  some(:slipped(slip)) = attempt else panic("a crash is certain")
+  expect is_crowded(performance.after(slip.beat))
+  expect not is_crowded(performed(periods, performance.touches[..slip.beat - 1] + [slip.better]))
+}

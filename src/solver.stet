@@ -41,6 +41,9 @@ pub fn solve(performance: Performance, max_bytes: Size) -> Answer {
   require not performance.has_crashed()
   claim if result.verdict is :endless(plan) { act.lasts_forever(performance.periods, plan.routine) }
   claim is_right(result.verdict, performance.plates())
+  claim every beats: Int {
+    if fate.is_crowded(performance.plates(), beats) { result.verdict is :doomed(_) }
+  }
 
   timers = List.filled_by(performance.periods.size, plate => {
     Timer { period: performance.periods[plate], time_left: performance.time_left(plate) }
