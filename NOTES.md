@@ -21,6 +21,8 @@
   just been touched.
 - A beat passes only when a plate is touched. There's no clock, and no way to skip a beat.
 - A call of doom is about the act from its start, so crashing an act doesn't make the call right.
+- If counting shows that a crash is certain, but the solver can't find the touch that lost the act,
+  a review gives the beat by which it was lost. It does so even if the act itself is undecided.
 - A hint, asking the solver before a win, and a wrong call all count as help, even after a restart.
 - Each level keeps its touches and its best star until the program ends. Nothing is saved.
 - A routine is shortened where that's easy, but needn't be the shortest. The game only spells out

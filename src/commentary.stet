@@ -68,6 +68,7 @@ fn on_attempt(attempt: Attempt) -> Text {
   match attempt {
     :still_alive => "You haven't gone wrong so far."
     :slipped(slip) => "You lost it on beat {slip.beat} by touching {plate_name(slip.touched)}, where {plate_name(slip.better)} would have done."
+    :lost_by(beat) => "A crash is certain, and has been since beat {beat} at the latest."
     :unknown => "The solver couldn't decide whether your own touches went wrong."
   }
 }

@@ -42,6 +42,32 @@ pub fn Performance.has_crashed(self) -> Bool {
   false
 }
 
+// Whether more than k plates have at most k beats left, for some k. It needs no search, so it works
+// on an act of any width.
+pub fn Performance.is_crowded(self) -> Bool {
+  claim if result { fate.is_doomed(@plates()) }
+  claim every beats: Int {
+    if fate.is_crowded(@plates(), beats) { result }
+  }
+
+  var deadlines = List.filled_by(@periods.size, plate => @time_left(plate))
+  spec times = deadlines
+  deadlines.sort()
+  for beat, time_left in deadlines {
+    if time_left <= beat {
+      proof late_deadline_is_crowded(@plates(), times, deadlines, beat)
+      proof fate.crowded_is_doomed(@plates(), beat)
+      return true
+    }
+  }
+
+  prove every beats: Int { not fate.is_crowded(@plates(), beats) } by {
+    late_deadline_is_crowded(@plates(), times, deadlines, beats)
+  }
+
+  false
+}
+
 // Spends a beat on the plate. After a crash it does nothing, so a fallen plate stays down.
 pub fn Performance.touch(edit self, plate: Plate) {
   require plate < @periods.size

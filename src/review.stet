@@ -8,15 +8,25 @@ import ./solver { Verdict }
 // The touch after which a crash was certain, and one that would have kept the act alive.
 pub data Slip { beat: Int, touched: Plate, better: Plate }
 
-// What became of the player's own attempt at an act that has a routine.
-pub type Attempt = still_alive | slipped(Slip) | unknown
+// What became of the player's own attempt at an act.
+pub type Attempt =
+  | still_alive
+  | slipped(Slip)
+  // A crash was certain after this beat, and may have been before it.
+  | lost_by(Int)
+  | unknown
 
-// The verdict is on the act from its start. There's only an attempt if that's `endless`.
+// The verdict is on the act from its start. There's an attempt if that's `endless`, or if it's
+// undecided and the attempt is known to be lost.
 pub data Review { verdict: Verdict, attempt: Attempt? }
 
 pub spec fn Review.is_right(self, performance: Performance) -> Bool {
   solver.is_right(@verdict, fate.at_start(performance.periods))
-    and (@attempt is not none) == (@verdict is :endless(_))
+    and match @verdict {
+      :endless(_) => @attempt is not none
+      :doomed(_) => @attempt is none
+      :undecided(_) => @attempt is none | some(:lost_by(_))
+    }
     and (@attempt is none or (@attempt is some(attempt) and attempt.is_right(performance)))
 }
 
@@ -27,6 +37,8 @@ spec fn Attempt.is_right(self, performance: Performance) -> Bool {
       and slip.touched == performance.touches[slip.beat - 1]
       and is_doomed(plates_after(performance, slip.beat))
       and saves(slip.better, plates_after(performance, slip.beat - 1))
+    :lost_by(beat) =>
+      1 <= beat <= performance.touches.size and is_doomed(plates_after(performance, beat))
     :unknown => true
   }
 }
@@ -60,10 +72,22 @@ fn saving_touch(performance: Performance, plan: Plan) -> Plate {
 
 pub fn of(performance: Performance, max_bytes: Size) -> Review {
   claim result.is_right(performance)
+  claim every beats: Int {
+    if fate.is_crowded(performance.plates(), beats) {
+      result.verdict is :doomed(_) or result.attempt is some(:slipped(_) | :lost_by(_))
+    }
+  }
 
   verdict = solver.solve(performance.after(0), max_bytes).verdict
-  :endless(plan) = verdict else return Review { verdict, attempt: none }
-  attempt = find_slip(performance, saving_touch(performance.after(0), plan), max_bytes)
+  attempt: Attempt? = match verdict {
+    :endless(plan) => {
+      found = find_slip(performance, saving_touch(performance.after(0), plan), max_bytes)
+      if found is :unknown { find_crowding_slip(performance, max_bytes) } else { found }
+    }
+    :doomed(_) => none
+    :undecided(_) => first_crowded_beat(performance).map(beat => Attempt.lost_by(beat))
+  }
+
   Review { verdict, attempt }
 }
 
@@ -97,4 +121,54 @@ fn find_slip(performance: Performance, first_touch: Plate, max_bytes: Size) -> A
 
   touched = performance.touches.get(alive_after) else return :still_alive
   :slipped(Slip { beat: alive_after + 1, touched, better })
+}
+
+// Where the solver can't decide every position, the touch that crowded the plates is still to blame
+// if the act could be saved just before it.
+fn find_crowding_slip(performance: Performance, max_bytes: Size) -> Attempt {
+  claim result.is_right(performance)
+  claim every beats: Int {
+    if fate.is_crowded(performance.plates(), beats) and performance.touches.size > 0 {
+      result is :slipped(_) | :lost_by(_)
+    }
+  }
+
+  beat = first_crowded_beat(performance) else return :unknown
+  earlier = performance.after(beat - 1)
+  :endless(plan) = solver.solve(earlier, max_bytes).verdict else return :lost_by(beat)
+  :slipped(Slip {
+    beat,
+    touched: performance.touches[beat - 1],
+    better: saving_touch(earlier, plan),
+  })
+}
+
+// No touch gets the plates out of a crowded position, so this is a binary search too.
+fn first_crowded_beat(performance: Performance) -> Int? {
+  claim if result is some(beat) {
+    1 <= beat <= performance.touches.size and is_doomed(plates_after(performance, beat))
+  }
+
+  claim every beats: Int {
+    if fate.is_crowded(performance.plates(), beats) and performance.touches.size > 0 {
+      result is not none
+    }
+  }
+
+  if performance.touches.is_empty() or not performance.is_crowded() { return none }
+
+  var roomy_after = 0, crowded_after = performance.touches.size
+  while crowded_after - roomy_after > 1 {
+    invariant 0 <= roomy_after < crowded_after <= performance.touches.size
+    invariant is_doomed(plates_after(performance, crowded_after))
+
+    middle = (roomy_after + crowded_after) / 2
+    if performance.after(middle).is_crowded() {
+      crowded_after = middle
+    } else {
+      roomy_after = middle
+    }
+  }
+
+  crowded_after
 }

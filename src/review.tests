@@ -38,7 +38,7 @@ test "the plain search agrees with a review" (seeds: [u8; 4], touches: List<u8>)
       mended.touch(slip.better)
       expect can_go_on(mended)
     }
-    some(:unknown) => panic("a small act needs little memory")
+    some(:lost_by(_) | :unknown) => panic("a small act needs little memory")
   }
 }
 
@@ -61,4 +61,11 @@ test "a review blames the touch that crowded a wide act" (seeds: [u8; 16], touch
   some(:slipped(slip)) = attempt else panic("a crash is certain")
   expect is_crowded(performance.after(slip.beat))
   expect not is_crowded(performed(periods, performance.touches[..slip.beat - 1] + [slip.better]))
+}
+
+test "an undecided position on the way doesn't hide the touch that crowded the plates" {
+  // The routine from rounding begins A B, which is too late for B after three beats.
+  performance = performed([3, 4] + List.filled(14, 100), [0, 2, 0, 1, 3, 4])
+  expect find_slip(performance, 0, 1 << 20) is :unknown
+  expect of(performance, 1 << 20).attempt == :slipped(Slip { beat: 6, touched: 4, better: 0 })
 }

@@ -17,7 +17,7 @@ const full_load = 1 << 61
 pub type Verdict = endless(Plan) | doomed(Cause) | undecided(Limit)
 
 pub type Cause =
-  // The plates need more than one touch a beat, on average.
+  // The plates need more than one touch a beat, in the long run or in the next few beats.
   | overloaded
   // These plates would crash even with no others.
   | exhausted(List<Plate>)
@@ -44,6 +44,8 @@ pub fn solve(performance: Performance, max_bytes: Size) -> Answer {
   claim every beats: Int {
     if fate.is_crowded(performance.plates(), beats) { result.verdict is :doomed(_) }
   }
+
+  if performance.is_crowded() { return Answer { verdict: :doomed(:overloaded), states: 0 } }
 
   timers = List.filled_by(performance.periods.size, plate => {
     Timer { period: performance.periods[plate], time_left: performance.time_left(plate) }
