@@ -39,4 +39,14 @@ check() {
   fi
 }
 
-check 130 s '\003' '[ -s code ]'
+for question in '?' x s; do
+  for waiting in '' 'ab?usx\033[C\r'; do
+    check 0 "$question" "${waiting}q" '[ -s code ]'
+    check 130 "$question" "$waiting\003" '[ -s code ]'
+    check 0 "$question" "$waiting\033" 'grep -q Stopped screen'
+  done
+done
+
+# A terminal sends the same bytes for Alt and the second key.
+check 0 s '\033q' '[ -s code ]'
+check 130 s '\033\003' '[ -s code ]'
