@@ -1,9 +1,6 @@
 # Notes
 
 ## Open questions about the spec
-- The spec doesn't say whether a search can be interrupted. Here the game answers no key, not even
-  q or Ctrl-C, until the solver is done, which on a hard act of 13 plates can take a minute. Should
-  a key cancel it?
 - The spec doesn't name a smallest screen. Here the chart comes first, so with fewer rows than the
   plates plus five, the game's answers can't be seen. Should they come before the chart?
 
@@ -15,6 +12,7 @@
 5. I only win with a routine that really is endless, or by calling an act doomed that really is.
 6. While my act can still be saved, following the hints never drops a plate, and ends in a win,
    unless the solver can't decide the first hint.
+7. Stopping a search never costs me a touch, a win or a star.
 
 ## Other rules
 - A plate of period p needs a touch in every p beats in a row, and all plates start as if they had
@@ -38,4 +36,5 @@
 - A plan counts as 24 bytes a beat against the memory limit. If it doesn't fit, the act is undecided.
   The plans that the game keeps, for its hints and its latest review, come on top of the limit.
 - The hints needn't be the quickest way to a win. On the last level it can take over 90 of them.
+- A terminal sends Alt and a letter as Esc and that letter, and the game reads it as those two keys.
 - Playing needs a terminal, and exits with 1 without one. Ctrl-C exits with 130.

@@ -51,6 +51,7 @@ fn on_remark(remark: Remark) -> Text {
     :wrong_call => "Not so: this act can last forever. Keep looking!"
     :undecided(limit) => "Undecided. {wording.limit(limit)}"
     :reviewed(review) => on_review(review)
+    :stopped => "Stopped."
   }
 }
 

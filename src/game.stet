@@ -57,5 +57,11 @@ pub fn Game.apply(edit self, action: Action) {
   if Int(earned) > Int(@stars[@at]) { @stars[@at] = earned }
 }
 
+pub fn Game.note_stop(edit self) {
+  claim @stars == old @stars and @at == old @at
+
+  @rounds[@at].note_stop()
+}
+
 // Moves along the levels, and around from the last to the first.
 pub fn Game.move_by(edit self, step: Int) { @at = (@at + step).floor_mod(@levels.size) }

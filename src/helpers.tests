@@ -59,3 +59,9 @@ pub fn easy_act(seeds: [(u8, u8)]) -> List<Period> {
 
   periods
 }
+
+// Turns generated bytes into what a player types. "abac" wins the first level.
+pub fn keys_from(choices: [u8]) -> Text {
+  keys = ["a", "b", "c", "abac", "u", "r", "?", "x", "s", "\r", "\x1b[C", "\x1b[D"]
+  choices.map(choice => keys[choice % keys.size]).join("")
+}

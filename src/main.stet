@@ -3,9 +3,11 @@
 import cli
 import io
 import screen_io { ScreenIo }
+import tasks
 import terminal
 import extra/term_ui as ui
 import ./act { Period }
+import ./backstage { Desk, Tray }
 import ./game { Game, Level }
 import ./performance { Performance }
 import ./solver
@@ -66,13 +68,22 @@ fn play(periods: [Period], level: LevelNumber?, max_bytes: Size) -> u8 {
 
 fn run_on_screen(edit app: App) -> ui.Ending {
   (ending, received) = terminal.full_screen(time_to_stop, screen => with ScreenIo = screen.io() {
-    ui.run(edit app, (edit draft, edit provider) => with ui.View = edit provider {
-      view.show(edit draft)
-    })
+    with Desk = Tray.new() {
+      tasks.cancel_when(() => run_view(edit app), () => backstage.answer_questions())
+    }
   })
 
   if received is some(signal) { Signals.exit_with_signal(signal) }
   ending
+}
+
+fn run_view(edit app: App) -> ui.Ending {
+  // With Alt, a key that came just after Esc would hide both of them. Keys may be waiting behind an
+  // answer, so it isn't held back for the next frame.
+  options = ui.Options { uses_alt: false, redraw_on: backstage.changed, frame_interval: 0ms }
+  ui.run(edit app, options, (edit draft, edit provider) => with ui.View = edit provider {
+    view.show(edit draft)
+  })
 }
 
 // Either answer is a success. The code for no answer is 3, since 2 is for a bad command line.

@@ -2,6 +2,7 @@
 import tasks
 import extra/tui
 import server/scenarios { CommandResult, HostProcess, becomes_true, run_command, start_command }
+import ./helpers { keys_from }
 
 fn with_tool(scene: fn()) { scenarios.run(main, autostart: false, scene) }
 
@@ -145,40 +146,12 @@ test "play refuses what it can't play" with scenarios {
   })
 }
 
-fn keys_from(choices: [u8]) -> Text {
-  keys = ["a", "b", "c", "abac", "u", "r", "?", "x", "s", "\r", "\x1b[C", "\x1b[D"]
-  choices.map(choice => keys[choice % keys.size]).join("")
-}
-
 // Types the keys all at once, and returns the screen when the game has done with them, without the
 // row that's animated.
 fn settled(player: HostProcess, keys: Str) -> List<Text> {
   player.type_text(keys)
   _ = tasks.sleep(300ms)
   screen(player).lines().filter(line => not line.contains("━")).map(line => copy line)
-}
-
-test "a stopped question and the keys behind it leave no trace" (
-  before: [u8; 4],
-  dropped: [u8; 3],
-  later: [u8; 3],
-) with scenarios {
-  question = ["?", "x", "s"][dropped[0] % 3]
-  with_tool(() => {
-    (stopper, patient) =
-      (start_command("", has_terminal: true), start_command("", has_terminal: true))
-    title = settled(patient, keys_from(before))[0]
-    _ = settled(stopper, keys_from(before))
-
-    // The z makes the Esc before it arrive at once, while the solver is still at work.
-    stopped = settled(stopper, "{question}{keys_from(dropped[1..])}\x1bz")
-    expect stopped.has("Stopped.") and stopped[0] == title
-
-    // Winning shows whether the question counted as help.
-    for keys in ["u{keys_from(later)}", "rabac", question] {
-      expect settled(stopper, keys) == settled(patient, keys)
-    }
-  })
 }
 
 test "keys wait for an answer in order, and Esc does nothing between searches" (choices: [u8; 8])

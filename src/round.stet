@@ -13,7 +13,13 @@ pub type Action = touch(Plate) | undo | restart | hint | call_doomed | ask
 pub type Win = routine(List<Plate>) | called_doomed(Cause)
 
 // The answer to the latest action.
-pub type Remark = hint(Plate) | no_way_on | wrong_call | undecided(Limit) | reviewed(Review)
+pub type Remark =
+  | hint(Plate)
+  | no_way_on
+  | wrong_call
+  | undecided(Limit)
+  | reviewed(Review)
+  | stopped
 
 pub type Round {
   pub readonly performance: Performance,
@@ -63,6 +69,13 @@ pub fn Round.apply(edit self, action: Action, max_bytes: Size) {
       if @win is none { @was_helped = true }
     }
   }
+}
+
+// Notes that the player stopped the solver before it answered.
+pub fn Round.note_stop(edit self) {
+  claim @performance == old @performance and @win == old @win and @was_helped == old @was_helped
+
+  @remark = :stopped
 }
 
 fn Round.touch(edit self, plate: Plate) {

@@ -1,6 +1,7 @@
 // What the screen shows, and what each key does.
 import extra/term_ui as ui
 import extra/tui { Run, Style }
+import ./backstage { Desk }
 import ./commentary
 import ./game { Game, Star }
 import ./round { Action }
@@ -18,26 +19,31 @@ const other_rows = 11
 pub type App {
   game: Game,
   tick: Size = 0,
-  // An action that waits for one frame, so that the screen can say that the solver is at work.
-  pending: Action? = none,
+  is_thinking: Bool = false,
+  waiting: Deque<tui.Key> = Deque(),  // the keys that were typed behind the solver's question
 }
 
 pub fn App.new(take game: Game) -> App { App { game } }
 
-// This runs again after every key or timer, so the state only changes inside a handler.
+// This runs again after every key or timer, so the state only changes inside a handler, or for an
+// answer, which can only be taken once.
 pub fn show(edit app: App) {
+  if Desk.take_answer() is some(answered) { app.resume(answered) }
   ui.with_size((columns, rows) => draw(app, columns, rows))
   if ui.every("spin", frame_time) { app.tick += 1 }
-  if app.pending is not none and ui.after("think", 20ms) { app.finish_pending() }
   ui.on_event(event => {
     :key(key, :plain) = event else return false
-    if key is :char('q' | 'Q') { ui.quit() } else { app.press(key) }
+    match key {
+      :char('q' | 'Q') => ui.quit()
+      :escape => if app.is_thinking { app.stop() }
+      else => if app.is_thinking { app.waiting.push_back(key) } else { app.press(key) }
+    }
+
     true
   })
 }
 
 fn App.press(edit self, key: tui.Key) {
-  @finish_pending()
   match key {
     :char(typed) => @type_letter(typed.lower_ascii())
     :backspace => @game.apply(:undo)
@@ -56,15 +62,29 @@ fn App.type_letter(edit self, typed: Char) {
     }
     'u' => @game.apply(:undo)
     'r' => @game.apply(:restart)
-    '?' => @pending = :hint
-    'x' => @pending = :call_doomed
-    's' => @pending = :ask
+    '?' => @ask(:hint)
+    'x' => @ask(:call_doomed)
+    's' => @ask(:ask)
     else => {}
   }
 }
 
-fn App.finish_pending(edit self) {
-  if @pending.take() is some(action) { @game.apply(action) }
+fn App.ask(edit self, action: Action) {
+  Desk.ask(@game, action)
+  @is_thinking = true
+}
+
+fn App.resume(edit self, take answered: Game) {
+  @game = answered
+  @is_thinking = false
+  while not @is_thinking and @waiting.pop_front() is some(key) { @press(key) }
+}
+
+fn App.stop(edit self) {
+  Desk.withdraw()
+  @is_thinking = false
+  @waiting.clear()
+  @game.note_stop()
 }
 
 fn draw(app: App, columns: Size, rows: Size) {
@@ -80,7 +100,7 @@ fn draw(app: App, columns: Size, rows: Size) {
   lit_beats = if current.win is some(:routine(touches)) { touches.size } else { 0 }
   put_rows(stage.chart(current.performance, lit_beats, min(columns, 80)) + [[]])
 
-  words = if app.pending is none { commentary.on(current) } else { "Thinking…" }
+  words = if app.is_thinking { "Thinking…" } else { commentary.on(current) }
   ui.styled_text([Run { text: words, style: Style { bold: current.win is not none } }])
   ui.spacer()
   ui.styled_text(keys(app.game))

@@ -10,19 +10,35 @@ fi
 
 wait_until() { timeout 60 sh -c "until $1; do sleep 0.01; done"; }
 
-# Takes keys and play's arguments, and prints the game's peak in KiB. The z does nothing, except
-# that it waits for the solver, as q wouldn't.
+# Types the keys. A dot stands for a pause and then Esc, with the next key right behind it.
+type_keys() {
+  rest=$1
+  while [ "${rest#*.}" != "$rest" ]; do
+    printf '%b' "${rest%%.*}"
+    sleep 0.15
+    rest="\033${rest#*.}"
+  done
+  printf '%b' "$rest"
+}
+
+# Takes keys that end with s, and play's arguments, and prints the game's peak in KiB. A q would
+# stop the search, so it's only typed once the screen has a word of the review's verdict.
 peak_of() {
   keys=$1
   shift
   : > screen
   : > peak
+  rm -f answered
   {
     wait_until 'grep -q load screen'
-    printf '%szq' "$keys"
+    type_keys "$keys"
+    wait_until "grep -qE 'repeating|start[.]|Undec' screen"
+    : > answered
+    printf q
     wait_until '[ -s peak ]'
   } | timeout 60 script -qefc "env time -f %M -o peak \"\$PROGRAM\" play $*" screen > /dev/null \
     || { echo "play $* with the keys $keys didn't quit" >&2; exit 1; }
+  [ -e answered ] || { echo "play $* with the keys $keys gave no review" >&2; exit 1; }
   cat peak
 }
 
@@ -51,6 +67,11 @@ check 8 'biejjagijhc?s' 10 19 12 13 17 20 14 11 8 5 929826 291740
 
 # Hash tables are outgrown and freed in among the path's pages.
 check 16 'bghejh?s' 24 15 18 12 6 14 10 5 23 10 85936 66233 91575
+
+# Searches are stopped with much of the limit in use, and the last one runs to its end.
+check 512 's.?.x.s.s' 3 4 4 1000000000
+check 16 's.s.?.x.s.s' 6 8 9 9 11 16 17 18 19 20 23 28 30
+check 64 'cgaefcs.s.?.s.s' 6 8 6 11 6 7 3058 3035 2863 3934
 
 # Draws tight acts with a few very slow plates, which make long paths, and some touches for each.
 # The generator is written out, so that every awk draws the same ones.
