@@ -81,3 +81,9 @@ test "a stopped question and the keys behind it leave no trace" (
     expect stopper.settle(keys) == patient.settle(keys)
   }
 }
+
+test "a short screen shows the hint" {
+  var app = App.new(Game.new(game.levels, 12, 1 << 24))
+  text = app.settle("?", (80, 12))
+  expect text.contains("Try F.") and text.contains("Grand Finale") and text.contains("q quit")
+}
