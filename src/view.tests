@@ -87,3 +87,64 @@ test "a short screen shows the hint" {
   text = app.settle("?", (80, 12))
   expect text.contains("Try F.") and text.contains("Grand Finale") and text.contains("q quit")
 }
+
+// A tall screen shows everything, so it says what the short one has to have.
+fn App.check_against_tall_screen(edit self, columns: Int, rows: Int) {
+  (tall, short) = (@render("", (columns, 60)), @render("", (columns, rows)))
+  performance = @game.round().performance
+  plates = performance.periods.size
+  (whole, kept) = (below_heading(tall), below_heading(short))
+  words = whole[plates..]
+  expect short.lines()[0] == tall.lines()[0] and kept.last_items(words.size) == words
+
+  // The title, the heading and two gaps take four rows, and even an empty answer takes one.
+  hidden = max(plates + 4 + max(words.size, 2) - rows, 0)
+  var chart = List<Str>()
+  for plate in 0..plates {
+    var more_urgent = 0
+    for other in 0..plates {
+      if (performance.time_left(other), other) < (performance.time_left(plate), plate) {
+        more_urgent += 1
+      }
+    }
+
+    if more_urgent < plates - hidden { chart.push(whole[plate]) }
+  }
+
+  expect chart.size > 0 and kept[..chart.size] == chart
+  expect kept.size == chart.size + Int(hidden > 0) + words.size
+  if hidden > 0 {
+    expect kept[chart.size] == " {hidden.with_noun("plate", "plates")} hidden"
+  }
+}
+
+// The rows below the chart's heading that aren't blank.
+fn below_heading(screen: Str) -> List<Str> {
+  lines = screen.lines()
+  heading = lines.find_where(line => line.contains("│ ahead")) else panic("there's a chart")
+  lines[heading + 1..].filter(line => not line.is_blank())
+}
+
+test "any screen of 80 by 12 or more has all the words, and the most urgent plates" (
+  seeds: [u8; 16],
+  choices: [u8; 12],
+  shape: [u8; 3],
+) {
+  var app = app_for(seeds[shape[0] % 16..].map(seed => 2 + seed % 64 * 4))
+  touches = choices.map(choice => "{Char(choice % 16 + 'a')}").join("")
+  _ = app.settle(touches + each("", "r", "?", "x", "s"))
+  app.check_against_tall_screen(80, 12)
+  app.check_against_tall_screen(80 + shape[1] % 40, 12 + shape[2] % 24)
+}
+
+test "the longest answer fits on every screen" {
+  var app = app_for([2, 4] + List.filled(14, 64))
+  expect app.settle("bbs").contains("56 beats: ")
+  app.check_against_tall_screen(each(80, 96), each(12..=33))
+}
+
+test "a hidden plate can be touched" {
+  var app = app_for(List.filled(max_plates, 20))
+  expect not app.settle("", (80, 12)).contains(" P ")
+  expect app.settle("ponmlkjihgfedcba", (80, 12)).contains("Bravo!")
+}
