@@ -1,8 +1,7 @@
 # Notes
 
 ## Open questions about the spec
-- The spec doesn't name a smallest screen. Here the chart comes first, so with fewer rows than the
-  plates plus five, the game's answers can't be seen. Should they come before the chart?
+None.
 
 ## Rules that must always hold
 1. A routine that I'm offered keeps every plate up, however often I repeat it, and however wide the act.
@@ -36,5 +35,7 @@
 - A plan counts as 24 bytes a beat against the memory limit. If it doesn't fit, the act is undecided.
   The plans that the game keeps, for its hints and its latest review, come on top of the limit.
 - The hints needn't be the quickest way to a win. On the last level it can take over 90 of them.
+- A short screen keeps the blank row below the title, and counts its hidden plates in the row below
+  the chart.
 - A terminal sends Alt and a letter as Esc and that letter, and the game reads it as those two keys.
 - Playing needs a terminal, and exits with 1 without one. Ctrl-C exits with 130.

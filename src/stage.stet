@@ -73,8 +73,13 @@ fn centered(text: Str, width: Size, fill: Str) -> Text {
 
 // A heading and a row for each plate. Past beats are left of the line, and right of it each plate's
 // time runs out at a diamond, so two diamonds in one column are a clash. The last `lit_beats`
-// touches are highlighted.
-pub fn chart(performance: Performance, lit_beats: Size, columns: Size) -> List<Row> {
+// touches are highlighted. If there are more than `max_plates`, it has the most urgent.
+pub fn chart(
+  performance: Performance,
+  lit_beats: Size,
+  columns: Size,
+  max_plates: Size,
+) -> List<Row> {
   digits = max("period".size, "{performance.periods.max() else 0}".size)
   room = max(columns - 2 * digits - 9, 2)
   ahead = min(room / 2, beats_ahead)
@@ -89,7 +94,8 @@ pub fn chart(performance: Performance, lit_beats: Size, columns: Size) -> List<R
     ],
   ]
 
-  for plate, period in performance.periods {
+  for plate in most_urgent(performance, max_plates) {
+    period = performance.periods[plate]
     style = Style { color: poise_of(performance, plate).color }
     time_left = performance.time_left(plate)
     past = performance.touches.last_items(behind)
@@ -106,6 +112,18 @@ pub fn chart(performance: Performance, lit_beats: Size, columns: Size) -> List<R
   }
 
   rows
+}
+
+// The plates with the least time left, in the order of the row. A tie goes to the earlier letter.
+fn most_urgent(performance: Performance, count: Size) -> List<Plate> {
+  row: List<Plate> = List.filled_by(performance.periods.size, plate => plate)
+  row.sorted_by(plate => performance.time_left(plate)).first_items(count).sorted()
+}
+
+// The row below a chart that leaves out this many plates.
+pub fn hidden_note(hidden: Size) -> Row {
+  if hidden == 0 { return [] }
+  [Run { text: " {hidden.with_noun("plate", "plates")} hidden", style: faint }]
 }
 
 fn marks(touches: [Plate], plate: Plate) -> Text {

@@ -15,7 +15,7 @@ test "plates spin, wobble and fall" {
 }
 
 test "the chart shows the touches and the deadlines" {
-  expect lines(chart(performed([2, 5, 100], [0, 1, 0]), 0, 37)) == [
+  expect lines(chart(performed([2, 5, 100], [0, 1, 0]), 0, 37, 3)) == [
     "   period   left   played │ ahead",
     " A      2      2       ●·●│─◆",
     " B      5      4       ·●·│───◆",
@@ -25,5 +25,5 @@ test "the chart shows the touches and the deadlines" {
 
 test "the chart can be drawn at any width" (columns: u8, lit_beats: u8) {
   performance = performed([2, Int.max_value()], List.filled(300, 0))
-  expect chart(performance, lit_beats, columns).size == 3
+  expect chart(performance, lit_beats, columns, 2).size == 3
 }

@@ -16,6 +16,9 @@ const frame_time = 120ms
 // The title, the chart's heading, the commentary, the keys and the gaps between them.
 const other_rows = 11
 
+// The title, the chart's heading, and a row above and below the chart.
+const frame_rows = 4
+
 pub type App {
   game: Game,
   tick: Size = 0,
@@ -90,6 +93,12 @@ fn App.stop(edit self) {
 fn draw(app: App, columns: Size, rows: Size) {
   current = app.game.round()
   plates = current.performance.periods.size
+  words = if app.is_thinking { "Thinking…" } else { commentary.on(current) }
+  answer: Row = [Run { text: words, style: Style { bold: current.win is not none } }]
+  help = keys(app.game)
+
+  // The words get their rows first, and the plates get what's left.
+  room = max(rows - frame_rows - height(answer, columns) - height(help, columns), 0)
   put_rows([title(app.game), []])
 
   // The chart has all that a player needs, so a small screen goes without the poles.
@@ -98,13 +107,16 @@ fn draw(app: App, columns: Size, rows: Size) {
   }
 
   lit_beats = if current.win is some(:routine(touches)) { touches.size } else { 0 }
-  put_rows(stage.chart(current.performance, lit_beats, min(columns, 80)) + [[]])
+  put_rows(stage.chart(current.performance, lit_beats, min(columns, 80), room))
+  put_rows([stage.hidden_note(max(plates - room, 0))])
 
-  words = if app.is_thinking { "Thinking…" } else { commentary.on(current) }
-  ui.styled_text([Run { text: words, style: Style { bold: current.win is not none } }])
+  ui.styled_text(answer)
   ui.spacer()
-  ui.styled_text(keys(app.game))
+  ui.styled_text(help)
 }
+
+// Even an empty paragraph takes a row.
+fn height(paragraph: [Run], columns: Size) -> Size { max(tui.wrap(paragraph, columns).size, 1) }
 
 fn put_rows(rows: [Row]) {
   for row in rows {
