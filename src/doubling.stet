@@ -35,9 +35,8 @@ pub fn routine(timers: [Timer], fastest_first: [Plate], beats: Size) -> List<Pla
   var lap: List<Plate> = [slowest], beat = 0
   lap.reserve(beats - 1)
   for placed, plate in fastest_first {
-    invariant lap.size > 0 and fate.are_in_range(lap, timers.size)
+    // Each plate that has taken its beat is kept up by the lap so far.
     invariant every i in 0..placed { serves(lap, timers, fastest_first[i]) }
-    invariant every i in placed..timers.size { lap.size <= timers[fastest_first[i]].period }
 
     while 2 * lap.size <= min(timers[plate].period, beats) {
       invariant 0 < lap.size <= timers[plate].period and fate.are_in_range(lap, timers.size)
@@ -69,9 +68,5 @@ pub fn routine(timers: [Timer], fastest_first: [Plate], beats: Size) -> List<Pla
 fn double(edit lap: List<Plate>) {
   claim lap == old lap + old lap
 
-  for beat in 0..lap.size {
-    invariant lap == old lap + (old lap)[..beat]
-
-    lap.push(lap[beat])
-  }
+  for beat in 0..lap.size { lap.push(lap[beat]) }
 }

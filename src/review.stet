@@ -160,7 +160,6 @@ fn first_crowded_beat(performance: Performance) -> Int? {
   var roomy_after = 0, crowded_after = performance.touches.size
   while crowded_after - roomy_after > 1 {
     invariant 0 <= roomy_after < crowded_after <= performance.touches.size
-    invariant is_doomed(plates_after(performance, crowded_after))
 
     middle = (roomy_after + crowded_after) / 2
     if performance.after(middle).is_crowded() {

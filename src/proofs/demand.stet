@@ -73,19 +73,10 @@ pub proof fn overbooked_is_doomed(plates: [Spin], beats: Int) {
   if can_last(plates, beats) { lasting_limits_demand(plates, beats) }
 }
 
-proof fn due_plates_need_touches(plates: [Spin], beats: Int) {
-  require every i in 0..plates.size { plates[i].period >= 1 }
-  decreases plates.size
-  claim demand(plates, beats) >= plates.count(plate => plate.time_left <= beats)
-
-  if plates.size > 0 { due_plates_need_touches(plates[..plates.size - 1], beats) }
-}
-
 pub proof fn crowded_is_doomed(plates: [Spin], beats: Int) {
   require is_crowded(plates, beats), every i in 0..plates.size { plates[i].period >= 1 }
   claim is_doomed(plates)
 
-  due_plates_need_touches(plates, beats)
   overbooked_is_doomed(plates, beats)
 }
 

@@ -22,7 +22,6 @@ proof fn one_beat_serves(lap: [Plate], timers: [Timer], beat: Int) {
   claim serves(lap, timers, lap[beat])
 
   period = timers[lap[beat]].period
-  prove lap[beat % lap.size] == lap[beat]
   prove every start: Int {
     if start >= 0 { act.is_touched(lap, lap[beat], start, period) }
   } by {
@@ -58,8 +57,6 @@ proof fn served_is_plan(lap: [Plate], timers: [Timer], plates: [Plate]) {
   require fate.is_whole_row(plates, timers.size)
   require every i in 0..plates.size { serves(lap, timers, plates[i]) }
   claim fate.is_plan(spins(timers), [], lap)
-
-  prove every plate in 0..timers.size { serves(lap, timers, plate) }
 
   fate.replay_stays_up(spins(timers), lap, lap)
 }

@@ -25,16 +25,6 @@ proof fn comes_too_late(
   }
 }
 
-proof fn count_times(plates: [Spin], times: [Int], beats: Int) {
-  require times.size == plates.size, every i in 0..times.size { times[i] == plates[i].time_left }
-  decreases plates.size
-  claim plates.count(plate => plate.time_left <= beats) == times.count(time => time <= beats)
-
-  if plates.size > 0 {
-    count_times(plates[..plates.size - 1], times[..times.size - 1], beats)
-  }
-}
-
 // Among the sorted times, the one at position k says whether k beats are crowded.
 proof fn late_deadline_is_crowded(plates: [Spin], times: [Int], deadlines: [Int], beats: Int) {
   require times.size == plates.size, every i in 0..times.size { times[i] == plates[i].time_left }
@@ -42,12 +32,8 @@ proof fn late_deadline_is_crowded(plates: [Spin], times: [Int], deadlines: [Int]
   claim fate.is_crowded(plates, beats)
     == (0 <= beats < deadlines.size and deadlines[beats] <= beats)
 
-  count_times(plates, times, beats)
-  prove times.count(time => time <= beats) == deadlines.count(time => time <= beats)
   if 0 <= beats < deadlines.size {
     due = if deadlines[beats] <= beats { beats + 1 } else { beats }
-    prove deadlines == deadlines[..due] + deadlines[due..]
-    count_join(deadlines[..due], deadlines[due..], time => time <= beats)
     if due > beats {
       prove deadlines[..due].count(time => time <= beats) == due
     } else {
