@@ -6,7 +6,8 @@ None.
 ## Rules that must always hold
 1. A routine that I'm offered keeps every plate up, however often I repeat it, and however wide the act.
 2. An act is only called doomed if no routine exists, however wide it is.
-3. The solver stays within its memory limit, and if it gets there it says "undecided" and doesn't guess.
+3. The solver stays within its memory limit. If it gets there and no shortcut settles the act, it
+   says "undecided" and doesn't guess.
 4. A plate falls when I've left it longer than its period, and never sooner or later.
 5. I only win with a routine that really is endless, or by calling an act doomed that really is.
 6. While my act can still be saved, following the hints never drops a plate, and ends in a win,
