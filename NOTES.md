@@ -13,6 +13,10 @@ None.
 6. While my act can still be saved, following the hints never drops a plate, and ends in a win,
    unless the solver can't decide the first hint.
 7. Stopping a search never costs me a touch, a win or a star.
+8. A book has every puzzle that belongs in it, once, and no other. So a number means the same puzzle
+   whether I print it or play it, at any memory limit that gives me the book.
+9. A book's answers are true, and an act that the solver couldn't decide is never taken for doomed or
+   for endless.
 
 ## Other rules
 - A plate of period p needs a touch in every p beats in a row, and all plates start as if they had
@@ -40,3 +44,12 @@ None.
   the chart.
 - A terminal sends Alt and a letter as Esc and that letter, and the game reads it as those two keys.
 - Playing needs a terminal, and exits with 1 without one. Ctrl-C exits with 130.
+- What a book's maker remembers of the acts that it has solved counts against the memory limit, and
+  each search gets the rest.
+- A book's numbers have no commas in its title or in a refusal either.
+- A level past the end of a book is only refused once the book is made, since its length isn't known
+  before. With no terminal, that refusal still comes first, as the others do.
+- In a book the screen lists the arrows together, as "←→↑↓ puzzle", so that the keys still take one
+  row of 80 columns. A book of one puzzle lists them too.
+- Either star counts toward finishing a book. "You've finished the book!" stays with that puzzle
+  until its next action, as any other answer does.
