@@ -78,6 +78,8 @@ pub spec fn is_doomed(plates: [Spin]) -> Bool {
   plates.size > 0 and any beats: Beats { not can_last(plates, beats.count) }
 }
 
+pub spec fn is_doomed_act(periods: [Period]) -> Bool { is_doomed(at_start(periods)) }
+
 // These are some of `count` plates, with none twice.
 pub spec fn is_choice(chosen: [Plate], count: Int) -> Bool {
   every j in 0..chosen.size {
