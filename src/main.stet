@@ -1,5 +1,6 @@
 // plates [play [--level N | PERIODS...]]
 // plates solve PERIODS...
+// plates book N [--longest P] [--answers]
 import cli
 import io
 import screen_io { ScreenIo }
@@ -8,6 +9,7 @@ import terminal
 import extra/term_ui as ui
 import ./act { Period }
 import ./backstage { Desk, Tray }
+import ./book { Edition }
 import ./game { Game, Level }
 import ./performance { Performance }
 import ./solver
@@ -22,12 +24,19 @@ data Options {
 
 type Command =
   | play(periods: List<Period>, Play)  // play the levels (the default), or an act of your own
-  | solve(periods: Periods)            // find an endless routine, or show that there's none
+  | solve(periods: Periods)  // find an endless routine, or show that there's none
+  | book(plates: BookNumber, Book)  // print the acts of this many plates that hang on a single beat
 
 data Play {
   level: LevelNumber?,  // the level to start at
 }
 
+data Book {
+  longest: Int?,  // the longest period in the book (20 by default)
+  answers: Bool,  // say whether each puzzle is endless or doomed
+}
+
+type BookNumber = Int where book.min_plates <= it <= book.max_plates, "has to be from 3 to 8"
 type LevelNumber = Int where 1 <= it <= game.level_count
 type Periods = List<Period> where it.size > 0
 
@@ -36,6 +45,7 @@ type Mebibytes = Int where 1 <= it < 1 << 36
 
 Options is cli.Cli { memory as "--memory MIB", command as "COMMAND" }
 Play is cli.Cli { level as "--level N" }
+Book is cli.Cli { longest as "--longest P" }
 
 // How long the program has to finish after a signal such as SIGTERM.
 const time_to_stop = 5s
@@ -93,6 +103,27 @@ fn solve(periods: [Period], max_bytes: Size) -> u8 {
   if answer.verdict is :undecided(_) { 3 } else { 0 }
 }
 
+fn edition_of(plates: BookNumber, longest: Int?) -> Edition {
+  period = longest else book.max_period
+  if not (plates <= period <= book.max_period) {
+    fail cli.invalid("plates", "--longest has to be from {plates} to {book.max_period}")
+  }
+
+  Edition { plates, longest: period }
+}
+
+fn print_book(plates: BookNumber, choices: Book, max_bytes: Size) -> u8 {
+  edition = edition_of(plates, choices.longest) catch e { return cli.report(e) }
+  puzzles = book.make(edition, max_bytes) else return report_undecided_book()
+  Console.print(wording.listing(puzzles, choices.answers))
+  0
+}
+
+fn report_undecided_book() -> u8 {
+  Console.print("Undecided. {wording.limit(:memory)}")
+  3
+}
+
 fn main() -> u8 {
   options = cli.read<Options>("plates") catch e { return cli.report(e) }
   max_bytes = options.memory << 20
@@ -100,5 +131,6 @@ fn main() -> u8 {
     none => play([], none, max_bytes)
     some(:play(periods, choices)) => play(periods, choices.level, max_bytes)
     some(:solve(periods)) => solve(periods, max_bytes)
+    some(:book(plates, choices)) => print_book(plates, choices, max_bytes)
   }
 }

@@ -1,5 +1,6 @@
-// Puts plates, routines and verdicts into words.
+// Puts plates, routines, verdicts and books into words.
 import ./act { Period, Plate, plate_name }
+import ./book { Puzzle }
 import ./solver { Answer, Cause, Limit }
 
 // A routine can have millions of beats, and a list of their names would pass the memory limit.
@@ -59,4 +60,20 @@ pub fn report(periods: [Period], answer: Answer) -> Text {
     {verdict}
     States searched: {answer.states.with_commas()}
     """
+}
+
+// What `plates book` prints.
+pub fn listing(puzzles: [Puzzle], has_answers: Bool) -> Text {
+  var text = ""
+  for at, puzzle in puzzles {
+    text.add("{at + 1}.")
+    for period in puzzle.periods { text.add(" {period}") }
+    if has_answers {
+      text.add(if puzzle.is_doomed { ": doomed" } else { ": endless" })
+    }
+
+    text.push('\n')
+  }
+
+  text + "Puzzles: {puzzles.size}"
 }
