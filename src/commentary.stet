@@ -52,6 +52,7 @@ fn on_remark(remark: Remark) -> Text {
     :undecided(limit) => "Undecided. {wording.limit(limit)}"
     :reviewed(review) => on_review(review)
     :stopped => "Stopped."
+    :finished_book => "You've finished the book!"
   }
 }
 

@@ -1,5 +1,6 @@
 // A sitting at the game: a list of levels, the round that's being played, and the stars so far.
 import ./act { Period }
+import ./book { Puzzle }
 import ./round { Action, Round }
 
 pub data Level { title: Text, periods: List<Period> }
@@ -26,11 +27,15 @@ pub const level_count = levels.size
 // These are in order, from worst to best.
 pub type Star = not_won | helped | unaided
 
+// The screen copies the game for every key, and a book has thousands of levels, so the copies share
+// their levels and rounds.
 pub type Game {
-  pub readonly levels: List<Level>,
+  pub readonly levels: Frozen<List<Level>>,
+  pub readonly is_book: Bool = false,
   pub readonly stars: List<Star>,
   pub readonly at: Size,
-  rounds: List<Round>,  // Each level keeps its own, so leaving one doesn't wipe out its help.
+  // Each level keeps its own, so leaving one doesn't wipe out its help.
+  rounds: List<Frozen<Round>>,
   max_bytes: Size,
 }
 
@@ -39,18 +44,28 @@ pub fn Game.new(take choices: List<Level>, at: Size, max_bytes: Size) -> Game {
 
   Game {
     stars: List.filled(choices.size, Star.not_won),
-    rounds: choices.map(level => Round.new(level.periods)),
-    levels: choices,
+    rounds: choices.map(level => Frozen.of(Round.new(level.periods))),
+    levels: Frozen.of(choices),
     at,
     max_bytes,
   }
 }
 
-pub fn Game.round(self) -> read Round { @rounds[@at] }
+// The game doesn't keep the answers, so it can't give one away.
+pub fn Game.of_book(puzzles: [Puzzle], at: Size, max_bytes: Size) -> Game {
+  choices = List.filled_by(puzzles.size, place => {
+    periods = puzzles[place].periods
+    Level { title: "Book {periods.size}, puzzle {place + 1} of {puzzles.size}", periods }
+  })
+
+  Game { ..Game.new(choices, at, max_bytes), is_book: true }
+}
+
+pub fn Game.round(self) -> read Round { @rounds[@at].value }
 
 pub fn Game.apply(edit self, action: Action) {
-  edit current = @rounds[@at]
-  current.apply(action, @max_bytes)
+  @rounds[@at].edit_value(played => played.apply(action, @max_bytes))
+  current = @rounds[@at].value
   if current.win is none { return }
 
   earned: Star = if current.was_helped { :helped } else { :unaided }
@@ -60,8 +75,30 @@ pub fn Game.apply(edit self, action: Action) {
 pub fn Game.note_stop(edit self) {
   claim @stars == old @stars and @at == old @at
 
-  @rounds[@at].note_stop()
+  @rounds[@at].edit_value(current => current.note_stop())
 }
 
 // Moves along the levels, and around from the last to the first.
 pub fn Game.move_by(edit self, step: Int) { @at = (@at + step).floor_mod(@levels.size) }
+
+// Goes on from a round that's won. A book skips the puzzles that have a star.
+pub fn Game.go_on(edit self) {
+  claim @stars == old @stars
+
+  if @round().win is none { return }
+  if not @is_book { return @move_by(1) }
+
+  if next_without_star(@stars, @at) is some(next) {
+    @at = next
+  } else {
+    @rounds[@at].edit_value(current => current.note_finished_book())
+  }
+}
+
+// Looks on from `at`, and then from the start.
+fn next_without_star(stars: [Star], at: Size) -> Size? {
+  require at < stars.size
+  claim if result is some(next) { stars[next] is :not_won } else { not stars.has(:not_won) }
+
+  stars[at + 1..].find(:not_won).map(ahead => at + 1 + ahead) else stars.find(:not_won)
+}

@@ -20,6 +20,7 @@ pub type Remark =
   | undecided(Limit)
   | reviewed(Review)
   | stopped
+  | finished_book
 
 pub type Round {
   pub readonly performance: Performance,
@@ -77,6 +78,9 @@ pub fn Round.note_stop(edit self) {
 
   @remark = :stopped
 }
+
+// Notes that the player asked for the book's next puzzle, and has won them all.
+pub fn Round.note_finished_book(edit self) { @remark = :finished_book }
 
 fn Round.touch(edit self, plate: Plate) {
   proved require @remark is none

@@ -11,6 +11,9 @@ import ./wording
 // The keys a to p touch plates, and the commands use later letters.
 pub const max_plates = 16
 
+// How many of a book's puzzles ↑ and ↓ move by.
+const leap = 10
+
 const frame_time = 120ms
 
 // The title, the chart's heading, the commentary, the keys and the gaps between them.
@@ -52,7 +55,9 @@ fn App.press(edit self, key: tui.Key) {
     :backspace => @game.apply(:undo)
     :left => @game.move_by(-1)
     :right => @game.move_by(1)
-    :enter => if @game.round().win is not none { @game.move_by(1) }
+    :up => if @game.is_book { @game.move_by(-leap) }
+    :down => if @game.is_book { @game.move_by(leap) }
+    :enter => @game.go_on()
     else => {}
   }
 }
@@ -130,18 +135,26 @@ table star_picture(star: Star) -> Str {
   :unaided => "★"
 }
 
+// A book has too many puzzles for a row of stars.
+fn score(sitting: Game) -> Text {
+  if not sitting.is_book {
+    return sitting.stars.map(star => star_picture(star)).join("")
+  }
+
+  [Star.unaided, Star.helped]
+    .map(kind => "{star_picture(kind)} {sitting.stars.count(star => star == kind)}")
+    .join("  ")
+}
+
 fn title(sitting: Game) -> Row {
   level = sitting.levels[sitting.at]
-  number = if sitting.levels.size > 1 { "{sitting.at + 1}. " } else { "" }
+  number = if sitting.levels.size > 1 and not sitting.is_book { "{sitting.at + 1}. " } else { "" }
   [
     Run { text: " {number}{level.title} ", style: Style { reverse: true, bold: true } },
     Run {
       text: "  load {wording.load(level.periods)}  beat {sitting.round().performance.touches.size}  ",
     },
-    Run {
-      text: sitting.stars.map(star => star_picture(star)).join(""),
-      style: Style { color: :yellow },
-    },
+    Run { text: score(sitting), style: Style { color: :yellow } },
   ]
 }
 
@@ -153,8 +166,8 @@ fn keys(sitting: Game) -> Row {
     ("x", "it's doomed"),
     ("s", "ask solver"),
   ]
-  if sitting.levels.size > 1 {
-    help.push(("←→", "level"))
+  if sitting.is_book or sitting.levels.size > 1 {
+    help.push(if sitting.is_book { ("←→↑↓", "puzzle") } else { ("←→", "level") })
     if sitting.round().win is not none { help[0] = ("Enter", "next") }  // A winner needs no hint.
   }
 

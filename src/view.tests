@@ -1,4 +1,5 @@
 import ./act { Period }
+import ./book { Edition }
 import ./game { Level }
 import ./helpers { keys_from }
 
@@ -147,4 +148,64 @@ test "a hidden plate can be touched" {
   var app = app_for(List.filled(max_plates, 20))
   expect not app.settle("", (80, 12)).contains(" P ")
   expect app.settle("ponmlkjihgfedcba", (80, 12)).contains("Bravo!")
+}
+
+const up = "\x1b[A"
+const down = "\x1b[B"
+const right = "\x1b[C"
+const left = "\x1b[D"
+
+fn app_for_book(plates: Size, longest: Period) -> App {
+  puzzles = book.make(Edition { plates, longest }, 1 << 24) else panic("there's enough memory")
+  App.new(Game.of_book(puzzles, 0, 1 << 24))
+}
+
+test "the arrows move through a book by one and by ten, and wrap around" {
+  var app = app_for_book(5, 20)
+  for (key, number) in [(left, 29), (right, 1), (down, 11), (down, 21), (down, 2), (up, 21)] {
+    expect app.settle(key).starts_with(" Book 5, puzzle {number} of 29 ")
+  }
+
+  expect app_for_book(4, 20).settle(up).starts_with(" Book 4, puzzle 5 of 7 ")
+}
+
+test "outside a book, up and down do nothing, and Enter doesn't skip a level that's won" {
+  var app = App.new(Game.new(game.levels, 2, 1 << 24))
+  expect app.settle("x" + each(up, down)).starts_with(" 3. Room to Spare ")
+  expect app.settle("{left}abcabd\r").starts_with(" 3. Room to Spare ")
+}
+
+test "Enter goes from a win to the next puzzle with no star, until the book is finished" {
+  var app = app_for_book(4, 7)
+  for (keys, heading) in [
+    ("\r", "1 of 5   load 100.0%  beat 0  ★ 0  ☆ 0"),
+    ("abcd\r", "2 of 5   load 100.0%  beat 0  ★ 1  ☆ 0"),
+    ("{right}{right}?x", "4 of 5   load 92.6%  beat 0  ★ 1  ☆ 1"),
+    ("{left}abcad\r", "5 of 5   load 100.0%  beat 0  ★ 2  ☆ 1"),
+    ("abacad\r", "2 of 5   load 100.0%  beat 0  ★ 3  ☆ 1"),
+    ("abcabd", "2 of 5   load 100.0%  beat 6  ★ 4  ☆ 1"),
+  ] {
+    text = app.settle(keys)
+    expect text.lines()[0] == " Book 4, puzzle {heading}" and not text.contains("finished")
+  }
+
+  last = app.settle("\r")
+  expect last.contains("puzzle 2 of 5") and last.lines().has("You've finished the book!")
+  expect not app.settle("r\r").contains("finished")
+}
+
+test "a book lists its keys in one row, even if it has one puzzle" {
+  var app = app_for_book(3, 3)
+  others = "u undo  r restart  x it's doomed  s ask solver  ←→↑↓ puzzle  q quit"
+  expect app.settle("").lines()[23] == "? hint  {others}"
+  expect app.settle("abc").lines()[23] == "Enter next  {others}"
+  expect app.settle("\r").contains("You've finished the book!")
+}
+
+test "a book as long as the longest fits on a short screen" {
+  puzzle = book.Puzzle { periods: List.filled(8, 8), is_doomed: false }
+  var app = App.new(Game.of_book(List.filled(2489, puzzle), 2488, 1 << 24))
+  expect app.settle("abcdefghs").lines()[0]
+    == " Book 8, puzzle 2489 of 2489   load 100.0%  beat 8  ★ 1  ☆ 0"
+  app.check_against_tall_screen(80, each(12..=24))
 }
