@@ -22,7 +22,7 @@ pub const levels: List<Level> = [
   Level { title: "Grand Finale", periods: [4, 6, 7, 9, 12, 14, 16, 18] },
 ]
 
-pub const level_count = levels.size
+pub type LevelNumber = Int where it >= 1
 
 // These are in order, from worst to best.
 pub type Star = not_won | helped | unaided

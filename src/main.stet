@@ -1,4 +1,5 @@
 // plates [play [--level N | PERIODS...]]
+// plates play --book N [--longest P] [--level K]
 // plates solve PERIODS...
 // plates book N [--longest P] [--answers]
 import cli
@@ -10,7 +11,8 @@ import extra/term_ui as ui
 import ./act { Period }
 import ./backstage { Desk, Tray }
 import ./book { Edition }
-import ./game { Game, Level }
+import ./foyer { Hatch, Order, Refusal, Shelf, Visit }
+import ./game { Game, Level, LevelNumber }
 import ./performance { Performance }
 import ./solver
 import ./view { App }
@@ -23,12 +25,15 @@ data Options {
 }
 
 type Command =
-  | play(periods: List<Period>, Play)  // play the levels (the default), or an act of your own
-  | solve(periods: Periods)  // find an endless routine, or show that there's none
+  // play the levels (the default), a book, or an act of your own
+  | play(periods: List<Period>, Play)
+  | solve(periods: Periods)         // find an endless routine, or show that there's none
   | book(plates: BookNumber, Book)  // print the acts of this many plates that hang on a single beat
 
 data Play {
   level: LevelNumber?,  // the level to start at
+  book: BookNumber?,    // play the book of this many plates
+  longest: Int?,        // the longest period in the book (20 by default)
 }
 
 data Book {
@@ -37,26 +42,57 @@ data Book {
 }
 
 type BookNumber = Int where book.min_plates <= it <= book.max_plates, "has to be from 3 to 8"
-type LevelNumber = Int where 1 <= it <= game.level_count
 type Periods = List<Period> where it.size > 0
 
 // The upper bound is the most that can be counted in bytes.
 type Mebibytes = Int where 1 <= it < 1 << 36
 
 Options is cli.Cli { memory as "--memory MIB", command as "COMMAND" }
-Play is cli.Cli { level as "--level N" }
+
+Play is cli.Cli {
+  level as "--level N", book as "--book PLATES", longest as "--longest P"
+}
+
 Book is cli.Cli { longest as "--longest P" }
 
 // How long the program has to finish after a signal such as SIGTERM.
 const time_to_stop = 5s
 
-fn play(periods: [Period], level: LevelNumber?, max_bytes: Size) -> u8 {
-  if periods.size > view.max_plates {
-    return cli.report(cli.invalid("plates", "there are only keys for {view.max_plates} plates"))
+fn play(periods: [Period], choices: Play, max_bytes: Size) -> u8 {
+  var visit = visit_for(periods, choices, max_bytes) catch e { return cli.report(e) }
+  if visit is :turned_away(refusal) { return report(refusal) }
+
+  ending = run_on_screen(edit visit) catch e {
+    // A bad level is refused even with no terminal, and only the book can show that it's bad.
+    if choices.level is not none
+        and visit is :waiting(order)
+        and order.filled() is :turned_away(refusal) {
+      return report(refusal)
+    }
+
+    return io.report(1, "plates: can't use the terminal: {e}")
   }
 
-  if level is not none and not periods.is_empty() {
-    return cli.report(cli.invalid("plates", "give either --level or periods"))
+  match ending {
+    :quit => if visit is :turned_away(refusal) { report(refusal) } else { 0 }
+    :interrupted => 130  // as a shell reports Ctrl-C
+  }
+}
+
+fn visit_for(periods: [Period], choices: Play, max_bytes: Size) -> Visit {
+  level = choices.level else 1
+  if choices.book is some(plates) {
+    if not periods.is_empty() { fail cli.invalid("plates", "give either --book or periods") }
+    return :waiting(Order { edition: edition_of(plates, choices.longest), level, max_bytes })
+  }
+
+  if choices.longest is not none { fail cli.invalid("plates", "--longest needs --book") }
+  if periods.size > view.max_plates {
+    fail cli.invalid("plates", "there are only keys for {view.max_plates} plates")
+  }
+
+  if choices.level is not none and not periods.is_empty() {
+    fail cli.invalid("plates", "give either --level or periods")
   }
 
   levels: List<Level> = if periods.is_empty() {
@@ -65,21 +101,21 @@ fn play(periods: [Period], level: LevelNumber?, max_bytes: Size) -> u8 {
     [Level { title: "Your Own Act", periods }]
   }
 
-  var app = App.new(Game.new(levels, (level else 1) - 1, max_bytes))
-  ending = run_on_screen(edit app) catch e {
-    return io.report(1, "plates: can't use the terminal: {e}")
-  }
-
-  match ending {
-    :quit => 0
-    :interrupted => 130  // as a shell reports Ctrl-C
-  }
+  if level > levels.size { return :turned_away(:past_the_end(levels.size)) }
+  :playing(App.new(Game.new(levels, level - 1, max_bytes)))
 }
 
-fn run_on_screen(edit app: App) -> ui.Ending {
+fn run_on_screen(edit visit: Visit) -> ui.Ending {
+  awaited: Order? = if visit is :waiting(order) { order } else { none }
   (ending, received) = terminal.full_screen(time_to_stop, screen => with ScreenIo = screen.io() {
-    with Desk = Tray.new() {
-      tasks.cancel_when(() => run_view(edit app), () => backstage.answer_questions())
+    with Desk = Tray.new(), Hatch = Shelf.new() {
+      tasks.cancel_when(
+        () => run_view(edit visit),
+        () => {
+          if awaited is some(order) { foyer.make_book(order) }
+          backstage.answer_questions()
+        },
+      )
     }
   })
 
@@ -87,12 +123,12 @@ fn run_on_screen(edit app: App) -> ui.Ending {
   ending
 }
 
-fn run_view(edit app: App) -> ui.Ending {
+fn run_view(edit visit: Visit) -> ui.Ending {
   // With Alt, a key that came just after Esc would hide both of them. Keys may be waiting behind an
   // answer, so it isn't held back for the next frame.
   options = ui.Options { uses_alt: false, redraw_on: backstage.changed, frame_interval: 0ms }
-  ui.run(edit app, options, (edit draft, edit provider) => with ui.View = edit provider {
-    view.show(edit draft)
+  ui.run(edit visit, options, (edit draft, edit provider) => with ui.View = edit provider {
+    foyer.show(edit draft)
   })
 }
 
@@ -114,22 +150,28 @@ fn edition_of(plates: BookNumber, longest: Int?) -> Edition {
 
 fn print_book(plates: BookNumber, choices: Book, max_bytes: Size) -> u8 {
   edition = edition_of(plates, choices.longest) catch e { return cli.report(e) }
-  puzzles = book.make(edition, max_bytes) else return report_undecided_book()
+  puzzles = book.make(edition, max_bytes) else return report(:undecided)
   Console.print(wording.listing(puzzles, choices.answers))
   0
 }
 
-fn report_undecided_book() -> u8 {
-  Console.print("Undecided. {wording.limit(:memory)}")
-  3
+fn report(refusal: Refusal) -> u8 {
+  match refusal {
+    :past_the_end(levels) =>
+      cli.report(cli.invalid("plates", "--level has to be from 1 to {levels}"))
+    :undecided => {
+      Console.print("Undecided. {wording.limit(:memory)}")
+      3
+    }
+  }
 }
 
 fn main() -> u8 {
   options = cli.read<Options>("plates") catch e { return cli.report(e) }
   max_bytes = options.memory << 20
   match options.command {
-    none => play([], none, max_bytes)
-    some(:play(periods, choices)) => play(periods, choices.level, max_bytes)
+    none => play([], Play { level: none, book: none, longest: none }, max_bytes)
+    some(:play(periods, choices)) => play(periods, choices, max_bytes)
     some(:solve(periods)) => solve(periods, max_bytes)
     some(:book(plates, choices)) => print_book(plates, choices, max_bytes)
   }

@@ -436,3 +436,54 @@ test "keys wait for an answer in order, and Esc does nothing between searches" (
     expect settled(hasty, keys_from(choices)) == settled(patient, "\x1b")
   })
 }
+
+test "a book's puzzles are played under the numbers that they're printed with" with scenarios {
+  with_tool(() => {
+    for at, line in run_command("book 4 --longest 7 --answers").stdout.lines()[..5] {
+      player = start_command("play --book 4 --longest 7 --level {at + 1}", has_terminal: true)
+      press(player, "", "Book 4, puzzle {at + 1} of 5")
+      chart = screen(player)
+        .lines()
+        .filter(row => row.contains("◆"))
+        .map(row => copy row.words().list()[1])
+      expect line.starts_with("{at + 1}. {chart.join(" ")}:")
+      press(player, "x", if line.ends_with("doomed") { "Well called!" } else { "Not so" })
+      player.type_text("q")
+      expect player.wait_for_exit(1s) == 0
+    }
+  })
+}
+
+test "play refuses a book that it can't play, and gives the range of levels" with scenarios {
+  with_tool(() => {
+    check_refused("play --level 14", "--level has to be from 1 to 13")
+    check_refused("play --book 4 --level 8", "--level has to be from 1 to 7")
+    check_refused("play --book 4 --level 0", "--level")
+    check_refused("play --book 9", "from 3 to 8")
+    check_refused("play --book 5 --longest 4", "--longest has to be from 5 to 20")
+    check_refused("play --book 3 2 4 4", "either --book or periods")
+    check_refused("play --longest 10", "--longest needs --book")
+    expect run_command("play --book 4 --level 7").exit_code == 1
+  })
+}
+
+// Checks that the game ends by itself, and says this once it has left the game's screen.
+fn check_last_words(player: HostProcess, exit_code: u8, words: Str) {
+  expect player.wait_for_exit(1s) == exit_code
+  output = player.terminal_output()
+  expect output.cut_text("\x1b[?1049l").1 is some(after) and after.contains(words)
+}
+
+test "a level past a book's end is refused once the terminal is restored" with scenarios {
+  with_tool(() => {
+    check_last_words(start_command("play --book 4 --level 8", has_terminal: true), 2, "from 1 to 7")
+  })
+}
+
+test "a book that doesn't fit in memory is undecided once the terminal is restored" with scenarios {
+  scenarios.run(
+    () => play([], Play { level: none, book: 5, longest: none }, too_few_bytes),
+    autostart: false,
+    () => check_last_words(start_command("", has_terminal: true), 3, undecided_line),
+  )
+}

@@ -1,0 +1,58 @@
+// Where the player waits while a book is made on a helper thread. The game takes over the same
+// screen, so no key is lost between the two.
+import cores
+import extra/term_ui as ui
+import ./backstage
+import ./book { Edition }
+import ./game { Game, LevelNumber }
+import ./view { App }
+
+pub data Order { edition: Edition, level: LevelNumber, max_bytes: Size }
+
+pub type Visit = waiting(Order) | playing(App) | turned_away(Refusal)
+
+pub type Refusal = undecided | past_the_end(levels: Size)
+
+// Where the book's maker leaves what comes next for the screen.
+pub shared port Hatch = Shelf { deliver, collect }
+
+pub type Shelf { next: Visit? = none }
+
+pub fn Shelf.new() -> Shelf { Shelf {} }
+
+fn Shelf.deliver(edit self, take next: Visit) {
+  @next = next
+  backstage.changed.wake_all()
+}
+
+fn Shelf.collect(edit self) -> Visit? { @next.take() }
+
+// Gives up if its task is canceled.
+pub fn make_book(order: Order) {
+  if cores.compute(() => order.filled()) is some(next) { Hatch.deliver(next) }
+}
+
+pub fn Order.filled(self) -> Visit {
+  puzzles = book.make(@edition, @max_bytes) else return :turned_away(:undecided)
+  if @level > puzzles.size { return :turned_away(:past_the_end(puzzles.size)) }
+
+  :playing(App.new(Game.of_book(puzzles, @level - 1, @max_bytes)))
+}
+
+pub fn show(edit visit: Visit) {
+  if Hatch.collect() is some(next) { visit = next }
+  match edit visit {
+    :waiting(_) => show_wait()
+    :playing(app) => view.show(edit app)
+    :turned_away(_) => ui.quit()
+  }
+}
+
+fn show_wait() {
+  ui.text("Making the book…")
+  ui.on_event(event => {
+    :key(:char('q' | 'Q') | :escape, :plain) = event else return false
+    ui.quit()
+    true
+  })
+}
