@@ -82,21 +82,15 @@ fn puzzles_from(edition: Edition, start: [Period], edit ledger: Ledger) -> List<
   claim if result is some(puzzles) { are_all_from(edition, start, puzzles) }
 
   var puzzles = List<Puzzle>()
-  if start.sum(period => full_load / period) > full_load {
-    proof none_is_overloaded(edition, start)
-    return puzzles
-  }
+  if start.sum(period => full_load / period) > full_load { return puzzles }
 
   if start.size < edition.plates {
     for period in (start.last() else 1)..edition.longest + 1 {
       invariant are_all_below(edition, start, period, puzzles)
 
       more = try puzzles_from(edition, start + [period], edit ledger)
-      proof one_more_period(edition, start, period, puzzles, more)
       puzzles.append(more)
     }
-
-    proof no_period_is_left(edition, start, puzzles)
   } else {
     is_doomed = try ledger.is_doomed(start)
     if try is_puzzle(start, is_doomed, edit ledger) {
@@ -121,7 +115,6 @@ fn is_puzzle(periods: [Period], is_doomed: Bool, edit ledger: Ledger) -> Bool? {
 
     var changed = copy periods
     changed[plate] += step
-    proof one_period_differs(periods, plate, changed)
     if (try ledger.is_doomed(changed)) == is_doomed { return false }
   }
 

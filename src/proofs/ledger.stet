@@ -31,18 +31,10 @@ proof fn same_in_any_order(periods: [Period], reordered: [Period], done: Int) {
   if done < periods.size {
     wanted = reordered[done]
     permutation_count_of(reordered, periods, wanted)
-    prove periods == periods[..done] + periods[done..]
-    prove reordered == reordered[..done] + reordered[done..]
-    prove reordered[done..].count_of(wanted) > 0
-    prove periods[done..].count_of(wanted) > 0
     place = done + (periods[done..].find(wanted) else 0)
-    prove periods[place] == wanted
     next = periods.swapped(done, place)
     same_after_swap(periods, done, place)
-    permutation_swapped(periods, done, place)
     same_in_any_order(next, reordered, done + 1)
-  } else {
-    prove periods == reordered
   }
 }
 
