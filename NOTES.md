@@ -1,10 +1,14 @@
 # Notes
 
 ## Open questions about the spec
-None.
+- Is it right for `--bar` to add bars where filling the last one would drop a plate? The ticket only
+  asks to fill it, but then `solve 2 4 4 --bar 3` would say to repeat `A C A | B A C`, which leaves B
+  for six beats. Rule 1 outranks that, so the routine carries on to the first bar line from which it
+  can safely start again: `A C A | B A C | A B A | C A B`.
 
 ## Rules that must always hold
 1. A routine that I'm offered keeps every plate up, however often I repeat it, and however wide the act.
+   That goes for one in bars too.
 2. An act is only called doomed if no routine exists, however wide it is.
 3. The solver stays within its memory limit. If it gets there and no shortcut settles the act, it
    says "undecided" and doesn't guess.
@@ -17,6 +21,8 @@ None.
    whether I print it or play it, at any memory limit that gives me the book.
 9. A book's answers are true, and an act that the solver couldn't decide is never taken for doomed or
    for endless.
+10. With `--bar B`, every bar has exactly B beats, and the bars begin with the whole routine that I'd
+    get without it.
 
 ## Other rules
 - A plate of period p needs a touch in every p beats in a row, and all plates start as if they had
@@ -39,6 +45,7 @@ None.
   its memory is reused. So the limit also bounds the time, and can be reached with memory to spare.
 - A plan counts as 24 bytes a beat against the memory limit. If it doesn't fit, the act is undecided.
   The plans that the game keeps, for its hints and its latest review, come on top of the limit.
+- The beats that `--bar` adds don't count against the memory limit, since they're never stored.
 - The hints needn't be the quickest way to a win. On the last level it can take over 90 of them.
 - A short screen keeps the blank row below the title, and counts its hidden plates in the row below
   the chart.
