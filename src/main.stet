@@ -1,6 +1,6 @@
 // plates [play [--level N | PERIODS...]]
 // plates play --book N [--longest P] [--level K]
-// plates solve PERIODS...
+// plates solve PERIODS... [--bar B]
 // plates book N [--longest P] [--answers]
 import cli
 import io
@@ -10,6 +10,7 @@ import terminal
 import extra/term_ui as ui
 import ./act { Period }
 import ./backstage { Desk, Tray }
+import ./bars { Bar }
 import ./book { Edition }
 import ./foyer { Hatch, Order, Refusal, Shelf, Visit }
 import ./game { Game, Level, LevelNumber }
@@ -27,13 +28,17 @@ data Options {
 type Command =
   // play the levels (the default), a book, or an act of your own
   | play(periods: List<Period>, Play)
-  | solve(periods: Periods)         // find an endless routine, or show that there's none
+  | solve(periods: Periods, Solve)  // find an endless routine, or show that there's none
   | book(plates: BookNumber, Book)  // print the acts of this many plates that hang on a single beat
 
 data Play {
   level: LevelNumber?,  // the level to start at
   book: BookNumber?,    // play the book of this many plates
   longest: Int?,        // the longest period in the book (20 by default)
+}
+
+data Solve {
+  bar: Bar?,  // print the routine in bars of B beats (2 to 16), as many as keep it endless
 }
 
 data Book {
@@ -53,6 +58,7 @@ Play is cli.Cli {
   level as "--level N", book as "--book PLATES", longest as "--longest P"
 }
 
+Solve is cli.Cli { bar as "--bar B" }
 Book is cli.Cli { longest as "--longest P" }
 
 // How long the program has to finish after a signal such as SIGTERM.
@@ -133,9 +139,9 @@ fn run_view(edit visit: Visit) -> ui.Ending {
 }
 
 // Either answer is a success. The code for no answer is 3, since 2 is for a bad command line.
-fn solve(periods: [Period], max_bytes: Size) -> u8 {
+fn solve(periods: [Period], choices: Solve, max_bytes: Size) -> u8 {
   answer = solver.solve(Performance.new(periods), max_bytes)
-  Console.print(wording.report(periods, answer))
+  wording.write_report(periods, answer, choices.bar, piece => Stdout.write(piece))
   if answer.verdict is :undecided(_) { 3 } else { 0 }
 }
 
@@ -172,7 +178,7 @@ fn main() -> u8 {
   match options.command {
     none => play([], Play { level: none, book: none, longest: none }, max_bytes)
     some(:play(periods, choices)) => play(periods, choices, max_bytes)
-    some(:solve(periods)) => solve(periods, max_bytes)
+    some(:solve(periods, choices)) => solve(periods, choices, max_bytes)
     some(:book(plates, choices)) => print_book(plates, choices, max_bytes)
   }
 }

@@ -100,6 +100,64 @@ test "an act needs plates, with whole periods of at least 1" with scenarios {
   })
 }
 
+test "--bar prints a routine in bars, and leaves other answers alone" with scenarios {
+  with_tool(() => {
+    check_solve("3 4 5 8 --bar 4", 0, [
+      "Plates: A=3 B=4 C=5 D=8 (load 90.8%)",
+      "Endless. Repeat 8 beats: A C B A | C A B D",
+      "States searched: 25",
+    ])
+    check_solve("4 6 7 9 12 14 16 18 --bar 16", 0, [
+      "Plates: A=4 B=6 C=7 D=9 E=12 F=14 G=16 H=18 (load 94.3%)",
+      "Endless. Repeat 48 beats: F C A B D E A C G B A F D C A B | H E A D C B A F G C A B D E A H | C B A F D C A B G E A D C B A H",
+      "States searched: 577",
+    ])
+    check_solve("2 4 4 --bar 4", 0, [
+      "Plates: A=2 B=4 C=4 (load 100.0%)",
+      "Endless. Repeat 4 beats: A C A B",
+      "States searched: 4",
+    ])
+    check_solve("8 8 8 8 8 --bar 3", 0, [
+      "Plates: A=8 B=8 C=8 D=8 E=8 (load 62.5%)",
+      "Endless. Repeat 6 beats: A B C | D E A",
+      "States searched: 0",
+    ])
+    check_solve("4 4 --bar 7", 0, [
+      "Plates: A=4 B=4 (load 50.0%)",
+      "Endless. Repeat 7 beats: A B A B A B A",
+      "States searched: 0",
+    ])
+    check_solve("3 4 4 12 --bar 2", 0, [
+      "Plates: A=3 B=4 C=4 D=12 (load 91.7%)",
+      "Doomed. Every way of keeping up A, B, C and D ends in a crash.",
+      "States searched: 23",
+    ])
+    check_solve("3 4 4 1000000 --memory 1 --bar 4", 3, [
+      "Plates: A=3 B=4 C=4 D=1000000 (load 83.3%)",
+      "Undecided. The search reached its memory limit, which --memory raises.",
+      "States searched: 27,985",
+    ])
+  })
+}
+
+test "--bar goes on for more bars if filling the last one would drop a plate" with scenarios {
+  with_tool(() => {
+    check_solve("2 4 4 --bar 3", 0, [
+      "Plates: A=2 B=4 C=4 (load 100.0%)",
+      "Endless. Repeat 12 beats: A C A | B A C | A B A | C A B",
+      "States searched: 4",
+    ])
+    check_solve("6 6 6 6 6 --bar 4", 0, [
+      "Plates: A=6 B=6 C=6 D=6 E=6 (load 83.3%)",
+      "Endless. Repeat 16 beats: A B C D | E A B C | D E A B | C D E A",
+      "States searched: 0",
+    ])
+
+    long = run_command("solve 2 4 8 16 32 64 128 256 512 512 --bar 3")
+    expect long.stdout.contains("\nEndless. Repeat 1,536 beats: A B A | C A B | ")
+  })
+}
+
 fn check_book(arguments: Str, lines: [Str]) {
   expect run_command("book {arguments}")
     == CommandResult { exit_code: 0, stdout: lines.join("\n") + "\n" }
@@ -347,6 +405,14 @@ test "book 8 with short periods is the ticket's" with scenarios {
 fn check_refused(arguments: Str, reason: Str) {
   refused = run_command(arguments)
   expect refused.exit_code == 2 and refused.stdout == "" and refused.stderr.contains(reason)
+}
+
+test "--bar is from 2 to 16, and is only for solve" with scenarios {
+  with_tool(() => {
+    for bar in [-1, 0, 1, 17] { check_refused("solve 2 4 4 --bar {bar}", "from 2 to 16") }
+    for command in ["", "play", "book 4"] { check_refused("{command} --bar 4", "--bar") }
+    expect run_command("solve --help").stdout.contains("in bars of B beats (2 to 16)")
+  })
 }
 
 test "book refuses a number that's out of range" with scenarios {

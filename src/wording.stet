@@ -1,5 +1,6 @@
 // Puts plates, routines, verdicts and books into words.
 import ./act { Period, Plate, plate_name }
+import ./bars { Bar }
 import ./book { Puzzle }
 import ./solver { Answer, Cause, Limit }
 
@@ -28,8 +29,18 @@ pub fn load(periods: [Period]) -> Text {
   "{(100.0 * periods.sum(period => 1.0 / F64(period))).to_fixed(1)}%"
 }
 
-pub fn routine(touches: [Plate]) -> Text {
-  "{touches.size.with_noun("beat", "beats")}: {names(touches)}"
+fn beat_count(beats: Size) -> Text { beats.with_noun("beat", "beats") }
+
+pub fn routine(touches: [Plate]) -> Text { "{beat_count(touches.size)}: {names(touches)}" }
+
+// The bars can be 16 times as long as the routine, so their whole text would pass the memory limit.
+fn write_in_bars(periods: [Period], touches: [Plate], bar: Bar, write: fn(Str)) {
+  beats = bars.beats_needed(periods, touches, bar)
+  write("{beat_count(beats)}:")
+  for beat in 0..beats {
+    write(if beat > 0 and beat % bar == 0 { " | " } else { " " })
+    write(plate_name(touches[beat % touches.size]))
+  }
 }
 
 pub fn cause(why: Cause) -> Text {
@@ -46,20 +57,23 @@ pub fn limit(reached: Limit) -> Text {
   }
 }
 
-// What `plates solve` prints.
-pub fn report(periods: [Period], answer: Answer) -> Text {
+// Passes on what `plates solve` prints, a piece at a time.
+pub fn write_report(periods: [Period], answer: Answer, bar: Bar?, write: fn(Str)) {
   plates = List.filled_by(periods.size, plate => "{plate_name(plate)}={periods[plate]}")
-  verdict = match answer.verdict {
-    :endless(plan) => "Endless. Repeat {routine(plan.routine)}"
-    :doomed(why) => "Doomed. {cause(why)}"
-    :undecided(reached) => "Undecided. {limit(reached)}"
+  write("Plates: {plates.join(" ")} (load {load(periods)})\n")
+  match answer.verdict {
+    :endless(plan) => {
+      write("Endless. Repeat ")
+      match bar {
+        some(beats) => write_in_bars(periods, plan.routine, beats, write)
+        none => write(routine(plan.routine))
+      }
+    }
+    :doomed(why) => write("Doomed. {cause(why)}")
+    :undecided(reached) => write("Undecided. {limit(reached)}")
   }
 
-  """
-    Plates: {plates.join(" ")} (load {load(periods)})
-    {verdict}
-    States searched: {answer.states.with_commas()}
-    """
+  write("\nStates searched: {answer.states.with_commas()}\n")
 }
 
 // What `plates book` prints.

@@ -52,3 +52,7 @@ check 96 'Endless. Repeat 4,194,304 beats' $(powers_of_two 4194304) 4194304
 
 # The same length, where the fast plates have names of three letters.
 check 24 'Endless. Repeat 1,048,576 beats' $(yes 1048576 | head -n 1024) $(powers_of_two 1024)
+
+# In bars of 15 these take 15 laps, whose text alone is over the limit.
+check 24 'Endless. Repeat 15,728,640 beats' $(powers_of_two 1048576) 1048576 --bar 15
+check 24 'Endless. Repeat 15,728,640 beats' $(yes 1048576 | head -n 1024) $(powers_of_two 1024) --bar 15
