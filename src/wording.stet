@@ -35,6 +35,8 @@ pub fn routine(touches: [Plate]) -> Text { "{beat_count(touches.size)}: {names(t
 
 // The bars can be 16 times as long as the routine, so their whole text would pass the memory limit.
 fn write_in_bars(periods: [Period], touches: [Plate], bar: Bar, write: fn(Str)) {
+  proved require act.lasts_forever(periods, touches)
+
   beats = bars.beats_needed(periods, touches, bar)
   write("{beat_count(beats)}:")
   for beat in 0..beats {
@@ -59,6 +61,8 @@ pub fn limit(reached: Limit) -> Text {
 
 // Passes on what `plates solve` prints, a piece at a time.
 pub fn write_report(periods: [Period], answer: Answer, bar: Bar?, write: fn(Str)) {
+  proved require if answer.verdict is :endless(plan) { act.lasts_forever(periods, plan.routine) }
+
   plates = List.filled_by(periods.size, plate => "{plate_name(plate)}={periods[plate]}")
   write("Plates: {plates.join(" ")} (load {load(periods)})\n")
   match answer.verdict {

@@ -24,7 +24,7 @@ spec fn Gaps.is_closed(self, start: Int, length: Int) -> Bool {
 }
 
 // `first` and `last` are beats of the stretch that touch the plate.
-proof fn stretch_has_touch(
+pub proof fn stretch_has_touch(
   routine: [Plate],
   stretch: [Plate],
   start: Int,
