@@ -35,6 +35,8 @@ pub fn beats_needed(periods: [Period], routine: [Plate], bar: Bar) -> Size {
   claim every fewer in 0..result { not will_do(periods, routine, bar, fewer) }
 
   first_touch = first_touches(routine, periods.size)
+
+  // An endless routine touches every plate.
   prove every i in 0..periods.size { first_touch[i] < routine.size } by {
     prove act.is_touched(routine, i, 0, periods[i])
   }

@@ -68,14 +68,8 @@ pub proof fn no_borrow(a: u64, b: u64, top_bits: u64, shift: Int, width: Int) {
   require (((a -% b) ^ a ^ b) & (top_bits <<% 1)) == 0
   claim field_of(a, shift, width) >= field_of(b, shift, width)
 
-  top_bit_is_set(top_bits, shift, width)
   no_borrow_from(a, b, top_bits, shift + width)
   field_of_low_bits(a, shift, width)
-}
-
-proof fn top_bit_is_set(word: u64, shift: Int, width: Int) {
-  require is_field(shift, width), field_of(word, shift, width) == ones(width - 1) + 1
-  claim (word >> (shift + width - 1)) & 1 == 1 by bits
 }
 
 proof fn no_borrow_from(a: u64, b: u64, top_bits: u64, end: Int) {

@@ -52,12 +52,8 @@ pub fn routine(timers: [Timer], fastest_first: [Plate], beats: Size) -> List<Pla
     while lap[beat] != slowest { beat += 1 }
     if beat >= timers[plate].time_left { return none }
 
-    spec before = lap
     lap[beat] = plate
     proof one_beat_serves(lap, timers, beat)
-    prove every i in 0..placed { serves(lap, timers, fastest_first[i]) } by {
-      same_beats_serve(before, lap, timers, fastest_first[i])
-    }
   }
 
   proof served_is_plan(lap, timers, fastest_first)

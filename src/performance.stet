@@ -96,8 +96,6 @@ pub fn Performance.closing_routine(self) -> List<Plate>? {
   times = List.filled_by(@periods.size, plate => @time_left(plate))
   var next_touches = List.filled(@periods.size, @touches.size)
   for start in reverse 0..@touches.size {
-    invariant next_touches.size == @periods.size
-
     // From `start` on, a plate has no touch before its entry, which is the end if it has none.
     invariant every plate, next in next_touches { is_untouched(@touches, plate, start, next) }
 

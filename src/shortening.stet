@@ -63,6 +63,7 @@ fn gaps_in(replay: [Plate], plate: Plate, period: Period) -> Gaps {
   unknown: Distances = [255; 2 * max_reach + lanes]
   var gaps = Gaps { period, behind: unknown, ahead: unknown }, behind: u8 = 255, ahead: u8 = 255
   for beat, touched in replay {
+    // Unless it's 255, `behind` leads back to a touch of the plate.
     invariant gaps.period == period
       and gaps.ahead == unknown
       and is_behind(replay, plate, beat, behind)
@@ -72,6 +73,7 @@ fn gaps_in(replay: [Plate], plate: Plate, period: Period) -> Gaps {
   }
 
   for beat, touched in reverse replay {
+    // Unless it's 255, `ahead` leads on to a touch of the plate.
     invariant gaps.period == period
       and gaps.are_true_of(replay, plate)
       and is_ahead(replay, plate, beat, ahead)

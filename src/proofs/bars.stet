@@ -39,10 +39,6 @@ proof fn only_the_jump_matters(
       act.laps_are_alike(played, plate, from, period)
     }
   } else {
-    prove every beat in last + 1..end + first { played[beat % end] != plate } by {
-      prove beat % end == if beat < end { beat } else { beat - end }
-    }
-
     prove not act.is_touched(played, plate, last + 1, period)
   }
 }

@@ -30,12 +30,6 @@ proof fn one_beat_serves(lap: [Plate], timers: [Timer], beat: Int) {
   }
 }
 
-proof fn same_beats_serve(lap: [Plate], changed: [Plate], timers: [Timer], plate: Plate) {
-  require serves(lap, timers, plate), changed.size == lap.size
-  require every beat in 0..lap.size { lap[beat] != plate or changed[beat] == plate }
-  claim serves(changed, timers, plate)
-}
-
 proof fn beat_of_two_laps(beat: Int, size: Int) {
   require beat >= 0, size > 0
   claim beat % (2 * size) == beat % size or beat % (2 * size) == beat % size + size

@@ -243,21 +243,6 @@ proof fn touches_carry_over(
   stand_in_is_up(after_touches(hard, touches), after_touches(easy, renamed), places)
 }
 
-proof fn routine_carries_over(
-  places: [Plate],
-  routine: [Plate],
-  renamed: [Plate],
-  plate: Int,
-  period: Int,
-  longer: Int,
-) {
-  require is_renamed(renamed, routine, places),
-    0 <= plate < places.size,
-    act.never_drops(routine, plate, period),
-    period <= longer
-  claim act.never_drops(renamed, places[plate], longer)
-}
-
 // Reordering the plates, or giving them more time, never spoils a plan.
 pub proof fn plan_carries_over(
   hard: [Spin],
@@ -275,11 +260,7 @@ pub proof fn plan_carries_over(
   touches_carry_over(hard, easy, places, opening + routine, new_opening + new_routine)
   prove every i in 0..places.size {
     act.never_drops(new_routine, places[i], easy[places[i]].period)
-  } by {
-    routine_carries_over(places, routine, new_routine, i, hard[i].period, easy[places[i]].period)
   }
-
-  prove every plate in 0..easy.size { act.never_drops(new_routine, plate, easy[plate].period) }
 }
 
 pub proof fn plan_is_in_range(plates: [Spin], opening: [Plate], routine: [Plate]) {

@@ -67,7 +67,6 @@ proof fn hint_is_taken(before: Performance, hinted: [Plate], after: Performance)
   require after.periods == before.periods, after.touches == before.touches + [hinted[0]]
   claim fate.is_up(after.plates()) and leads_to_a_win(after, hinted[1..])
 
-  fate.next_touch(before.plates(), hinted, 0)
   fate.split_touches(before.plates(), hinted, 1)
   prove after.touches + hinted[1..] == before.touches + hinted
 }

@@ -217,11 +217,6 @@ proof fn pick(
     untried | (((due >> group) & 1) << rank),
     rank,
   )
-
-  more = untried | (((due >> group) & 1) << rank)
-  prove every id in 0..packing.groups.size {
-    if is_untried(order, untried, id) { is_untried(order, more, id) }
-  }
 }
 
 proof fn step_begins(packing: Layout, step: Step, outlook: Outlook, due: u32) {

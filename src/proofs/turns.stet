@@ -189,10 +189,6 @@ pub proof fn turn_fails(
 
   turned = after_turn(plates, first, size)
 
-  prove every i in 0..plates.size {
-    next[i].period == plates[i].period and narrower[i].period == plates[i].period
-  }
-
   prove next[first + size - 1].time_left
     >= turned[first + size - 1].time_left
     == plates[first].period
