@@ -38,10 +38,10 @@ fn write_in_bars(periods: [Period], touches: [Plate], bar: Bar, write: fn(Str)) 
   proved require act.lasts_forever(periods, touches)
 
   beats = bars.beats_needed(periods, touches, bar)
-  write("{beat_count(beats)}:")
-  for beat in 0..beats {
-    write(if beat > 0 and beat % bar == 0 { " | " } else { " " })
-    write(plate_name(touches[beat % touches.size]))
+  write("{beat_count(beats)}: ")
+  for start in 0..beats by bar {
+    if start > 0 { write(" | ") }
+    write(names(List.filled_by(bar, beat => touches[(start + beat) % touches.size])))
   }
 }
 
