@@ -6,7 +6,7 @@ import ./fate
 import ./shortening
 
 // How many beats a bar has.
-pub type Bar = Int where 2 <= it <= 16, "has to be from 2 to 16"
+pub type Bar = Int where 2 <= it <= 16
 
 // The first `beats` beats of the routine, as it's played over and over.
 spec fn carried_on(routine: [Plate], beats: Int) -> List<Plate> {

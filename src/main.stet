@@ -38,7 +38,7 @@ data Play {
 }
 
 data Solve {
-  bar: Bar?,  // print the routine in bars of B beats (2 to 16), as many as keep it endless
+  bar: Text?,  // print the routine in bars of B beats (2 to 16), as many as keep it endless
 }
 
 data Book {
@@ -140,9 +140,17 @@ fn run_view(edit visit: Visit) -> ui.Ending {
 
 // Either answer is a success. The code for no answer is 3, since 2 is for a bad command line.
 fn solve(periods: [Period], choices: Solve, max_bytes: Size) -> u8 {
+  bar = bar_of(choices) catch e { return cli.report(e) }
   answer = solver.solve(Performance.new(periods), max_bytes)
-  wording.write_report(periods, answer, choices.bar, piece => Stdout.write(piece))
+  wording.write_report(periods, answer, bar, piece => Stdout.write(piece))
   if answer.verdict is :undecided(_) { 3 } else { 0 }
+}
+
+// B is read here, since cli would refuse one that's too big for an Int without giving the range.
+fn bar_of(choices: Solve) -> Bar? {
+  text = try choices.bar
+  if text.to_int() is some(beats) and Bar.of(beats) is some(bar) { return bar }
+  fail cli.invalid("plates", "--bar has to be from 2 to 16")
 }
 
 fn edition_of(plates: BookNumber, longest: Int?) -> Edition {

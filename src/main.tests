@@ -409,7 +409,10 @@ fn check_refused(arguments: Str, reason: Str) {
 
 test "--bar is from 2 to 16, and is only for solve" with scenarios {
   with_tool(() => {
-    for bar in [-1, 0, 1, 17] { check_refused("solve 2 4 4 --bar {bar}", "from 2 to 16") }
+    for bar in ["-1", "0", "1", "17", "99999999999999999999", "four"] {
+      check_refused("solve 2 4 4 --bar {bar}", "from 2 to 16")
+    }
+
     for command in ["", "play", "book 4"] { check_refused("{command} --bar 4", "--bar") }
     expect run_command("solve --help").stdout.contains("in bars of B beats (2 to 16)")
   })
