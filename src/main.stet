@@ -38,7 +38,7 @@ data Play {
 }
 
 data Solve {
-  bar: Text?,  // print the routine in bars of B beats (2 to 16), as many as keep it endless
+  bar: Text?,  // print the routine in bars of B beats (2 to 16), going on until it's safe to repeat
 }
 
 data Book {
