@@ -50,3 +50,68 @@ README.md or NOTES.md names each of these gaps, so I don't count them as bugs.
 - Book 4 played to its end, book 8 with `--memory 1` and 512, and its last puzzle on 80 by 12.
 - Periods of 1 and 2^63 - 1, bad and repeated options, a full output device, other keys, resizing
   down to 1 by 1, 20,000 touches in one act, and SIGTERM.
+
+## 2027-01-07, second review, at 718161c
+
+Two small bugs, in which `s` doesn't know what the game has just said. I saw no wrong verdict, dropped
+plate or panic. The code hasn't changed since the review above, so its bug is still open.
+
+### Bug 1: "Press s to see why" leads to a review that doesn't know of the crash
+
+In `play 2 8 8 8 64 64 64 64 64 64 64 64`, type `aaaa`, and then `?` and `s`:
+
+    From here a crash is certain. Press s to see why.
+    The solver couldn't decide whether your own touches went wrong. The act can last forever, by …
+
+The hint is right, since the next four beats need five touches: two for A, and one each for B, C and
+D. The act was endless, so the touches did go wrong. The review should blame one, or at least say "A
+crash is certain, and has been since beat 4 at the latest". NOTES.md promises that where counting
+shows the crash, and the hint has just promised a reason.
+
+Where the act itself is undecided, the review doesn't mention the touches at all. In
+`play 3 4 8 8 64 64 64 64 64 64 64 64`, `aabb?` gets the same hint, and `s` says only "Undecided. The
+plates' times don't fit in one word, and no shortcut settles it."
+
+### Bug 2: after a win, `s` doesn't know that the act is endless
+
+In `play 2 4 40 40 40 40 40 40 40 40 40 40`, type `abacabadabaeabafabagabahabaiabajabakabal`, and
+then `s`:
+
+    Bravo! You could go on forever by repeating 40 beats: A B A C A B A D …
+    Undecided. The plates' times don't fit in one word, and no shortcut settles it.
+
+README.md lets the solver leave this act undecided, but the game has just checked a routine for it,
+and given a star. It should say that the act can last forever, and that you haven't gone wrong.
+Likewise, after a win in `play 2 4 8 16 32 64 128 256 512 512`, it "couldn't decide whether your own
+touches went wrong".
+
+### For the owner to decide
+
+README.md or NOTES.md allows each of these, so I don't count them as bugs.
+
+1. **One slip and an undo can end the hints.** In `play 2 8 8 8 64 64 64 64 64 64 64 64`, `?a?b?a?`
+   follows three hints and gets "Try C." Type `e` by mistake, and then `u?`. The same position is now
+   "Undecided", and so is each earlier one, until you're back at the start. Rule 6 only holds here if
+   the hint after an undo counts as a first hint.
+2. **Trying rounding last can cost most of a minute, for the same routine.**
+   `solve 4 8 9 16 16 17 18 19 20 25 32 64 64` takes 47 seconds, and with `--memory 1` it prints the
+   same 64 beats in under 0.1. In the game, the first hint took 44 seconds, and `s` after `abcd` took
+   87 and couldn't judge the touches. Such acts are rare, and I had to hunt for this one.
+3. **A hint that isn't given still costs the ★.** In bug 2's act, `?` only says "Undecided", and the
+   same win then earns ☆. Should that count as help, when a stopped question doesn't?
+
+### What I tried
+
+- `?` against `s` in about 950 drawn positions of acts that nearly fill the word or pass it, and in
+  the earliest lost positions of small acts with slow plates added.
+- 160,000 drawn acts of 8 to 16 plates that rounding settles, and all were endless. I then hunted for
+  the slowest of that kind, and for the slowest of eight plates with periods of up to 127, which took
+  under 60,000 states.
+- All 93 books that N and `--longest` allow. Each is the same with `--memory 1` and 512, and is the
+  full book less its longer puzzles.
+- 3,500 drawn moves through seven books, against my own model of the arrows, Enter and the stars.
+- Acts of up to 100,001 plates, and routines of 16 million beats that count for the whole memory
+  limit. Memory stayed within what README.md says.
+- Long answers for 12 and 16 plates on 27 sizes of screen, from 80 by 12 up.
+- Ctrl-Z and `fg`, and a closed terminal, SIGHUP, SIGINT, SIGQUIT and SIGTERM during a search and
+  while a book is made. Function keys, the mouse, Caps Lock, bad UTF-8 and oddly written numbers.
