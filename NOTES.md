@@ -1,10 +1,7 @@
 # Notes
 
 ## Open questions about the spec
-- Is it right for `--bar` to add bars where filling the last one would drop a plate? The ticket only
-  asks to fill it, but then `solve 2 4 4 --bar 3` would say to repeat `A C A | B A C`, which leaves B
-  for six beats. Rule 1 outranks that, so the routine carries on to the first bar line from which it
-  can safely start again: `A C A | B A C | A B A | C A B`.
+None.
 
 ## Rules that must always hold
 1. A routine that I'm offered keeps every plate up, however often I repeat it, and however wide the act.
