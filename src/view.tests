@@ -209,3 +209,20 @@ test "a book as long as the longest fits on a short screen" {
     == " Book 8, puzzle 2489 of 2489   load 100.0%  beat 8  ★ 1  ☆ 0"
   app.check_against_tall_screen(80, each(12..=24))
 }
+
+// Types the keys, and returns the game's answer, on a screen that's too wide to wrap it.
+fn App.reply(edit self, keys: Str) -> Text {
+  lines = below_heading(@settle(keys, (250, 60))).map(line => copy line)
+  lines[@game.round().performance.periods.size..lines.size - 1].join("\n")
+}
+
+// Rounding settles this act from its start, but the solver can decide few of its positions.
+const wide_act: List<Period> = [2, 8, 8, 8] + List.filled(8, 64)
+
+test "a slip and an undo don't end the hints" {
+  var app = app_for(wide_act)
+  expect app.reply("?a?b?a?") == "Try C."
+  expect app.reply("eu?") == "Try C."
+  expect app.reply("u?") == "Try A."
+  expect app.reply("u?") == "Try B."
+}
