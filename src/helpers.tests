@@ -65,3 +65,18 @@ pub fn keys_from(choices: [u8]) -> Text {
   keys = ["a", "b", "c", "abac", "u", "r", "?", "x", "s", "\r", "\x1b[C", "\x1b[D"]
   choices.map(choice => keys[choice % keys.size]).join("")
 }
+
+// Draws an act, and a memory limit at which the solver decides some of its positions and not
+// others. Half are too wide for the word, and the rest get just about the memory that they need.
+pub fn patchy_act(seeds: [u8; 6]) -> (List<Period>, Size) {
+  slow = List<Period>.filled(8, 64)
+  match seeds[5] % 8 {
+    0 | 1 => ([2, 8, 8, 8] + slow, 1 << 20)
+    2 => ([3, 4, 8, 8] + slow, 1 << 20)
+    3 => ([3, 5, 10, 11, 13, 15, 69, 133, 143, 153, 186, 197], 1 << 20)
+    else => (
+      List.filled_by(5, plate => Period(3 + 2 * plate + seeds[plate] % (2 + plate))),
+      1900 + 50 * Int(seeds[5] % 8),
+    )
+  }
+}

@@ -1,4 +1,4 @@
-import ./helpers { all_acts, easy_act }
+import ./helpers { all_acts, easy_act, patchy_act }
 import ./plain
 
 const plenty = 1 << 28
@@ -11,11 +11,11 @@ fn played(periods: [Period], actions: [Action]) -> Round {
 
 fn touching(plates: [Plate]) -> List<Action> { plates.map(plate => Action.touch(plate)) }
 
-fn Round.follow_hints(edit self) {
+fn Round.follow_hints(edit self, max_bytes: Size = plenty) {
   for _ in 0..1000 {
-    @apply(:hint, plenty)
+    @apply(:hint, max_bytes)
     some(:hint(plate)) = @remark else return
-    @apply(:touch(plate), plenty)
+    @apply(:touch(plate), max_bytes)
     expect not @performance.has_crashed()
   }
 }
@@ -93,4 +93,43 @@ test "a call, a review and a hint all know that an easy wide act is endless" (
 
   round.apply(:hint, 1 << 20)
   expect round.remark is some(:hint(_))
+}
+
+// Plays as someone who mostly follows the hints, but also slips, undoes and restarts. Returns the
+// touches before each hint that they got.
+fn Round.wander(edit self, choices: [u8], max_bytes: Size) -> List<List<Plate>> {
+  var hinted_after = List<List<Plate>>()
+  for choice in choices {
+    match choice % 8 {
+      0..=3 => {
+        @apply(:hint, max_bytes)
+        some(:hint(plate)) = @remark else continue
+        hinted_after.push(@performance.touches)
+        @apply(:touch(plate), max_bytes)
+      }
+      4 | 5 => @apply(:touch(choice / 8 % 5), max_bytes)
+      6 => @apply(:undo, max_bytes)
+      else => @apply(if choice < 64 { :restart } else { :undo }, max_bytes)
+    }
+  }
+
+  hinted_after
+}
+
+test "the hints win from wherever one was given, and from before it, whatever was played since" (
+  seeds: [u8; 6],
+  choices: [u8; 14],
+) {
+  (periods, max_bytes) = patchy_act(seeds)
+  var round = Round.new(periods)
+  for touches in round.wander(choices, max_bytes) {
+    for action in [Action.restart] + touching(touches + [0]) { round.apply(action, max_bytes) }
+    while not round.performance.touches.is_empty() {
+      round.apply(:undo, max_bytes)
+
+      var follower = copy round
+      follower.follow_hints(max_bytes)
+      expect follower.win is some(:routine(_))
+    }
+  }
 }

@@ -14,6 +14,33 @@ pub fn hints_win(take round: Round, max_bytes: Size) -> Bool {
   round.apply(:hint, max_bytes)
   if round.remark is some(:undecided(_)) { return true }
 
+  follows_to_a_win(round, max_bytes)
+}
+
+// After a hint, whatever the player does next, there's a hint at that position and at each earlier
+// one, and the hints win from there. Nothing calls this either.
+pub fn hints_last(take round: Round, later: [Action], max_bytes: Size) -> Bool {
+  claim result
+
+  round.apply(:hint, max_bytes)
+  if round.remark is not some(:hint(_)) { return true }
+
+  hinted_after = copy round.performance.touches
+  for action in later { round.apply(action, max_bytes) }
+  if round.win is not none or not hinted_after.starts_with(round.performance.touches) {
+    return true
+  }
+
+  round.apply(:hint, max_bytes)
+  round.remark is some(:hint(_)) and follows_to_a_win(round, max_bytes)
+}
+
+// Whether taking each hint drops no plate and ends in a win.
+fn follows_to_a_win(take round: Round, max_bytes: Size) -> Bool {
+  proved require round.remark is some(:hint(_)) and round.win is none
+  proved require fate.is_up(round.performance.plates()) and round.performance.periods.size > 0
+  claim result
+
   hints = round.hinted.size
   for followed in 0..hints {
     invariant round.win is none and followed < hints and round.hinted.size == hints - followed
