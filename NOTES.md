@@ -12,7 +12,8 @@ None.
 4. A plate falls when I've left it longer than its period, and never sooner or later.
 5. I only win with a routine that really is endless, or by calling an act doomed that really is.
 6. While my act can still be saved, following the hints never drops a plate, and ends in a win,
-   unless the solver can't decide the first hint.
+   unless the solver can't decide the first hint. Once I've had a hint, there's always one at that
+   position and at each earlier one, whatever I play, undo or restart in between.
 7. Stopping a search never costs me a touch, a win or a star.
 8. A book has every puzzle that belongs in it, once, and no other. So a number means the same puzzle
    whether I print it or play it, at any memory limit that gives me the book.
@@ -41,7 +42,11 @@ None.
 - Each state that a search enters counts as at least 16 bytes against the memory limit, even once
   its memory is reused. So the limit also bounds the time, and can be reached with memory to spare.
 - A plan counts as 24 bytes a beat against the memory limit. If it doesn't fit, the act is undecided.
-  The plans that the game keeps, for its hints and its latest review, come on top of the limit.
+  The plans that the game keeps come on top of the limit: one for its hints, one for its latest
+  review, and one for each line of play in which I've had a hint.
+- After a slip, an undo or a restart, a hint asks the solver afresh, so it may differ from the last
+  one there. Only if that's undecided does it go back to an earlier hint's plan, by way of the
+  touches that I played then.
 - The beats that `--bar` adds don't count against the memory limit, since they're never stored.
 - The hints needn't be the quickest way to a win. On the last level it can take over 90 of them.
 - A short screen keeps the blank row below the title, and counts its hidden plates in the row below

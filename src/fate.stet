@@ -59,6 +59,13 @@ pub spec fn is_plan(plates: [Spin], opening: [Plate], routine: [Plate]) -> Bool 
   stays_up(plates, opening + routine) and keeps_all(plates, routine)
 }
 
+// Whether these touches from the act's start drop no plate, and end with a lap of an endless
+// routine.
+pub spec fn is_winning_game(periods: [Period], touches: [Plate]) -> Bool {
+  stays_up(at_start(periods), touches)
+    and any start in 0..touches.size { act.lasts_forever(periods, touches[start..]) }
+}
+
 // Whether some choice of touches keeps every plate up for this many beats.
 pub spec fn can_last(plates: [Spin], beats: Int) -> Bool {
   decreases beats

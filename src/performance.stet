@@ -5,12 +5,23 @@ import ./act { Period, Plate }
 import ./fate { Spin }
 
 pub type Performance { pub readonly periods: List<Period>, pub readonly touches: List<Plate> = [] }
+  // Only the last touch can have dropped a plate.
+  claim if @touches.last() is some(last) {
+    last < @periods.size and fate.stays_up(fate.at_start(@periods), @touches[..@touches.size - 1])
+  }
 
 pub fn Performance.new(take periods: List<Period>) -> Performance { Performance { periods } }
 
 // Where the touches have left each plate.
 pub spec fn Performance.plates(self) -> List<Spin> {
   fate.after_touches(fate.at_start(@periods), @touches)
+}
+
+// These further touches drop no plate, and end with a lap of an endless routine.
+pub spec fn Performance.is_won_by(self, touches: [Plate]) -> Bool {
+  all = @touches + touches
+  fate.stays_up(@plates(), touches)
+    and any start in 0..all.size { act.lasts_forever(@periods, all[start..]) }
 }
 
 // Returns within how many beats the plate needs its next touch. At 1 it needs the very next one.

@@ -4,6 +4,7 @@ part proofs/round
 
 import ./act { Period, Plate }
 import ./fate { is_doomed }
+import ./leads { Leads }
 import ./performance { Performance }
 import ./review { Review }
 import ./solver { Cause, Limit }
@@ -30,6 +31,7 @@ pub type Round {
   // The rest of the plan that the last hint came from. Keeping to one plan is what makes the hints
   // close a routine, where a new plan on each beat might only stay alive.
   hinted: List<Plate> = [],
+  leads: Leads = Leads.new(),
 }
   claim if @win is some(:routine(touches)) { act.lasts_forever(@performance.periods, touches) }
   claim if @win is some(:called_doomed(cause)) {
@@ -40,14 +42,8 @@ pub type Round {
   claim if @remark is some(:wrong_call) { not is_doomed(fate.at_start(@performance.periods)) }
   claim if @remark is some(:reviewed(review)) { review.is_right(@performance) }
   claim if @remark is some(:hint(plate)) { @hinted.first() == plate }
-  claim @hinted.is_empty() or leads_to_a_win(@performance, @hinted)
-
-// These touches drop no plate, and end with a lap of an endless routine.
-spec fn leads_to_a_win(performance: Performance, touches: [Plate]) -> Bool {
-  all = performance.touches + touches
-  fate.stays_up(performance.plates(), touches)
-    and any start in 0..all.size { act.lasts_forever(performance.periods, all[start..]) }
-}
+  claim @hinted.is_empty() or @performance.is_won_by(@hinted)
+  claim @leads.are_wins(@performance.periods)
 
 pub fn Round.new(take periods: List<Period>) -> Round {
   Round { performance: Performance.new(periods) }
@@ -57,6 +53,7 @@ pub fn Round.apply(edit self, action: Action, max_bytes: Size) {
   claim @performance.periods == old @performance.periods
   claim if action is :hint { is_hint_given(old self, self) }
   claim if action is :touch(plate) { is_hint_followed(old self, plate, self) }
+  claim are_hints_kept(old self, self)
 
   @remark = none
   match action {
@@ -85,6 +82,7 @@ pub fn Round.note_finished_book(edit self) { @remark = :finished_book }
 fn Round.touch(edit self, plate: Plate) {
   proved require @remark is none
   claim @performance.periods == old @performance.periods and is_hint_followed(old self, plate, self)
+  claim @leads == old @leads
 
   proof if not @hinted.is_empty() { fate.split_touches(@performance.plates(), @hinted, 0) }
   if @win is not none or @performance.has_crashed() { return }
@@ -98,7 +96,7 @@ fn Round.touch(edit self, plate: Plate) {
 
 fn Round.go_back_to(edit self, beats: Size) {
   proved require @remark is none
-  claim @performance.periods == old @performance.periods
+  claim @performance.periods == old @performance.periods and @leads == old @leads
 
   @win = none
   @performance = @performance.after(beats)
@@ -107,7 +105,12 @@ fn Round.go_back_to(edit self, beats: Size) {
 
 fn Round.hint(edit self, max_bytes: Size) {
   proved require @remark is none
-  claim is_hint_given(old self, self)
+  claim is_hint_given(old self, self) and are_hints_kept(old self, self)
+
+  proof if @leads.cover(@performance.touches) {
+    leads.covered_is_not_doomed(@leads, @performance)
+    if not fate.is_up(@performance.plates()) { fate.fallen_is_doomed(@performance.plates()) }
+  }
 
   if @win is not none or @performance.has_crashed() { return }
 
@@ -119,17 +122,22 @@ fn Round.hint(edit self, max_bytes: Size) {
         @hinted = plan.opening + plan.routine
       }
       :doomed(_) => @remark = :no_way_on
-      :undecided(limit) => @remark = :undecided(limit)
+      :undecided(limit) => {
+        @hinted = @leads.recall(@performance)
+        if @hinted.is_empty() { @remark = :undecided(limit) }
+      }
     }
   }
 
-  if @hinted.first() is some(plate) { @remark = :hint(plate) }
+  plate = @hinted.first() else return
+  @remark = :hint(plate)
+  @leads.note(@performance, @hinted)
 }
 
 // The call is about the act, and not about the position that the player has got it into.
 fn Round.call_doomed(edit self, max_bytes: Size) {
   proved require @remark is none
-  claim @performance == old @performance
+  claim @performance == old @performance and @leads == old @leads
 
   if @win is not none { return }
 

@@ -41,3 +41,13 @@ proof fn late_deadline_is_crowded(plates: [Spin], times: [Int], deadlines: [Int]
     }
   }
 }
+
+pub proof fn is_whole_game(performance: Performance, touches: [Plate]) {
+  claim performance.is_won_by(touches)
+    == fate.is_winning_game(performance.periods, performance.touches + touches)
+
+  fate.join_touches(fate.at_start(performance.periods), performance.touches, touches)
+  if fate.stays_up(performance.plates(), touches) {
+    fate.split_touches(performance.plates(), touches, 0)
+  }
+}

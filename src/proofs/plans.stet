@@ -181,6 +181,20 @@ pub proof fn plan_is_not_doomed(
   }
 }
 
+pub proof fn winning_game_is_not_doomed(periods: [Period], touches: [Plate], beats: Int) {
+  require is_winning_game(periods, touches), 0 <= beats <= touches.size <= 1 << 48
+  claim not is_doomed(after_touches(at_start(periods), touches[..beats]))
+
+  prove every start in 0..touches.size {
+    if act.lasts_forever(periods, touches[start..]) {
+      not is_doomed(after_touches(at_start(periods), touches[..beats]))
+    }
+  } by {
+    prove touches[..start] + touches[start..] == touches
+    plan_is_not_doomed(periods, at_start(periods), touches[..start], touches[start..], beats)
+  }
+}
+
 pub proof fn plan_has_routine(plates: [Spin], opening: [Plate], routine: [Plate]) {
   require is_plan(plates, opening, routine)
   claim (routine.size > 0) == (plates.size > 0)

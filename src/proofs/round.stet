@@ -26,7 +26,12 @@ pub fn hints_last(take round: Round, later: [Action], max_bytes: Size) -> Bool {
   if round.remark is not some(:hint(_)) { return true }
 
   hinted_after = copy round.performance.touches
-  for action in later { round.apply(action, max_bytes) }
+  for action in later {
+    invariant round.leads.cover(hinted_after)
+
+    round.apply(action, max_bytes)
+  }
+
   if round.win is not none or not hinted_after.starts_with(round.performance.touches) {
     return true
   }
@@ -66,6 +71,17 @@ spec fn is_hint_given(before: Round, after: Round) -> Bool {
       or after.performance.periods.size == 0
       or after.remark is some(:hint(_))
       or (before.hinted.is_empty() and after.remark is some(:no_way_on | :undecided(_))))
+    and (before.win is not none
+      or not before.leads.cover(before.performance.touches)
+      or after.remark is some(:hint(_)))
+}
+
+// A position that gets a hint is remembered, and none is forgotten.
+spec fn are_hints_kept(before: Round, after: Round) -> Bool {
+  (after.remark is not some(:hint(_)) or after.leads.cover(after.performance.touches))
+    and every touches: List<Plate> {
+      if before.leads.cover(touches) { after.leads.cover(touches) }
+    }
 }
 
 // The hinted touch drops nothing, and either wins or leaves the rest of the plan.
@@ -80,7 +96,7 @@ proof fn plan_leads_to_a_win(performance: Performance, opening: [Plate], routine
   require fate.is_plan(performance.plates(), opening, routine),
     act.lasts_forever(performance.periods, routine)
   claim if performance.periods.size > 0 {
-    routine.size > 0 and leads_to_a_win(performance, opening + routine)
+    routine.size > 0 and performance.is_won_by(opening + routine)
   } else {
     opening.size + routine.size == 0
   }
@@ -90,9 +106,9 @@ proof fn plan_leads_to_a_win(performance: Performance, opening: [Plate], routine
 }
 
 proof fn hint_is_taken(before: Performance, hinted: [Plate], after: Performance) {
-  require hinted.size > 0, leads_to_a_win(before, hinted)
+  require hinted.size > 0, before.is_won_by(hinted)
   require after.periods == before.periods, after.touches == before.touches + [hinted[0]]
-  claim fate.is_up(after.plates()) and leads_to_a_win(after, hinted[1..])
+  claim fate.is_up(after.plates()) and after.is_won_by(hinted[1..])
 
   fate.split_touches(before.plates(), hinted, 1)
   prove after.touches + hinted[1..] == before.touches + hinted
