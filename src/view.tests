@@ -226,3 +226,22 @@ test "a slip and an undo don't end the hints" {
   expect app.reply("u?") == "Try A."
   expect app.reply("u?") == "Try B."
 }
+
+const undecided_act: List<Period> = [3, 4, 8, 8] + List.filled(8, 64)
+const too_wide = "Undecided. The plates' times don't fit in one word, and no shortcut settles it."
+const lost_by_four = "A crash is certain, and has been since beat 4 at the latest."
+
+test "a review knows of the crash that a hint sees, whether or not the hint was asked for" {
+  for (periods, keys, on_the_act) in [
+    (wide_act, "aaaa", "The act can last forever, by repeating 64 beats"),
+    (undecided_act, "aabb", too_wide),
+  ] {
+    var app = app_for(periods)
+    _ = app.reply(keys)
+    if each(false, true) {
+      expect app.reply("?") == "From here a crash is certain. Press s to see why."
+    }
+
+    expect app.reply("s").starts_with("{lost_by_four}\n{on_the_act}")
+  }
+}
