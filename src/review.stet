@@ -20,6 +20,10 @@ pub type Attempt =
 // undecided and the attempt is known to be lost.
 pub data Review { verdict: Verdict, attempt: Attempt? }
 
+pub fn Review.knows_of_a_crash(self) -> Bool {
+  @verdict is :doomed(_) or @attempt is some(:slipped(_) | :lost_by(_))
+}
+
 pub spec fn Review.is_right(self, performance: Performance) -> Bool {
   solver.is_right(@verdict, fate.at_start(performance.periods))
     and match @verdict {

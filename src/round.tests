@@ -133,3 +133,14 @@ test "the hints win from wherever one was given, and from before it, whatever wa
     }
   }
 }
+
+// Wasting beats on the fastest plates loses an act well before the plates are crowded.
+test "a review knows of every crash that a hint would see" (seeds: [u8; 6], choices: [u8; 6]) {
+  (periods, max_bytes) = patchy_act(seeds)
+  fastest = each(1, 2)
+  var round = Round.new(periods)
+  for choice in choices {
+    round.apply(:touch(choice % fastest), max_bytes)
+    expect review_sees_the_crash(round, false, max_bytes)
+  }
+}

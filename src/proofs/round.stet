@@ -40,6 +40,19 @@ pub fn hints_last(take round: Round, later: [Action], max_bytes: Size) -> Bool {
   round.remark is some(:hint(_)) and follows_to_a_win(round, max_bytes)
 }
 
+// Wherever a hint would say that a crash is certain, a review knows it, with or without that hint.
+pub fn review_sees_the_crash(take round: Round, has_asked: Bool, max_bytes: Size) -> Bool {
+  claim result
+
+  var asker = copy round
+  asker.apply(:hint, max_bytes)
+  if asker.remark is not some(:no_way_on) { return true }
+
+  if has_asked { round = asker }
+  round.apply(:ask, max_bytes)
+  round.remark is some(:reviewed(review)) and review.knows_of_a_crash()
+}
+
 // Whether taking each hint drops no plate and ends in a win.
 fn follows_to_a_win(take round: Round, max_bytes: Size) -> Bool {
   proved require round.remark is some(:hint(_)) and round.win is none
