@@ -21,14 +21,17 @@ None.
    for endless.
 10. With `--bar B`, every bar has exactly B beats, and the bars begin with the whole routine that I'd
     get without it.
+11. Wherever a hint would say that a crash is certain, a review calls the act doomed, blames a touch or
+    says that a crash is certain.
 
 ## Other rules
 - A plate of period p needs a touch in every p beats in a row, and all plates start as if they had
   just been touched.
 - A beat passes only when a plate is touched. There's no clock, and no way to skip a beat.
 - A call of doom is about the act from its start, so crashing an act doesn't make the call right.
-- If counting shows that a crash is certain, but the solver can't find the touch that lost the act,
-  a review gives the beat by which it was lost. It does so even if the act itself is undecided.
+- If a crash is certain, but the solver can't find the touch that lost the act, a review gives a beat
+  by which it was lost, even if the act itself is undecided. That's the first beat at which more than
+  k plates had at most k beats left. If there's none, it can be as late as the latest touch.
 - A hint, asking the solver before a win, and a wrong call all count as help, even after a restart.
 - Each level keeps its touches and its best star until the program ends. Nothing is saved.
 - A routine is shortened where that's easy, but needn't be the shortest. The game only spells out

@@ -74,31 +74,68 @@ fn saving_touch(performance: Performance, plan: Plan) -> Plate {
   touch
 }
 
+proof fn plan_saves(performance: Performance, plan: Plan) {
+  require plan.suits(performance.plates())
+  claim not is_doomed(performance.plates())
+
+  fate.stays_within_periods(fate.at_start(performance.periods), performance.touches)
+  fate.plan_has_routine(performance.plates(), plan.opening, plan.routine)
+  if plan.routine.size > 0 {
+    fate.plan_is_not_doomed(
+      performance.periods,
+      performance.plates(),
+      plan.opening,
+      plan.routine,
+      0,
+    )
+  }
+}
+
+// Counting shows that a crash is certain, or else the solver does.
+spec fn is_plainly_lost(performance: Performance, max_bytes: Size) -> Bool {
+  solver.sees_doom(performance, max_bytes)
+    or any beats: Int { fate.is_crowded(performance.plates(), beats) }
+}
+
 pub fn of(performance: Performance, max_bytes: Size) -> Review {
   claim result.is_right(performance)
-  claim every beats: Int {
-    if fate.is_crowded(performance.plates(), beats) {
-      result.verdict is :doomed(_) or result.attempt is some(:slipped(_) | :lost_by(_))
-    }
-  }
+  claim if is_plainly_lost(performance, max_bytes) { result.knows_of_a_crash() }
 
+  prove if performance.touches.is_empty() { performance.after(0) == performance }
   verdict = solver.solve(performance.after(0), max_bytes).verdict
   attempt: Attempt? = match verdict {
-    :endless(plan) => {
-      found = find_slip(performance, saving_touch(performance.after(0), plan), max_bytes)
-      if found is :unknown { find_crowding_slip(performance, max_bytes) } else { found }
-    }
+    :endless(plan) => find_slip(performance, saving_touch(performance.after(0), plan), max_bytes)
     :doomed(_) => none
-    :undecided(_) => first_crowded_beat(performance).map(beat => Attempt.lost_by(beat))
+    :undecided(_) => return of_undecided_act(performance, verdict, max_bytes)
   }
 
   Review { verdict, attempt }
+}
+
+// The touches may have led to a position that's easier to decide than the act's start.
+fn of_undecided_act(performance: Performance, take verdict: Verdict, max_bytes: Size) -> Review {
+  proved require verdict is :undecided(_)
+  claim result.is_right(performance)
+  claim if performance.touches.size > 0 and is_plainly_lost(performance, max_bytes) {
+    result.knows_of_a_crash()
+  }
+
+  if performance.touches.is_empty() { return Review { verdict, attempt: none } }
+  if first_crowded_beat(performance) is some(beat) {
+    return Review { verdict, attempt: :lost_by(beat) }
+  }
+
+  match solver.solve(performance, max_bytes).verdict {
+    :doomed(_) => Review { verdict, attempt: :lost_by(performance.touches.size) }
+    :endless(_) | :undecided(_) => Review { verdict, attempt: none }
+  }
 }
 
 // Once a crash is certain it stays so, which lets a binary search find the beat.
 fn find_slip(performance: Performance, first_touch: Plate, max_bytes: Size) -> Attempt {
   proved require saves(first_touch, plates_after(performance, 0))
   claim result.is_right(performance)
+  claim if is_plainly_lost(performance, max_bytes) { result is :slipped(_) | :lost_by(_) }
 
   var alive_after = 0, doomed_after = performance.touches.size + 1, better = first_touch
   while doomed_after - alive_after > 1 {
@@ -119,7 +156,10 @@ fn find_slip(performance: Performance, first_touch: Plate, max_bytes: Size) -> A
     match solver.solve(earlier, max_bytes).verdict {
       :endless(plan) => (alive_after, better) = (middle, saving_touch(earlier, plan))
       :doomed(_) => doomed_after = middle
-      :undecided(_) => return :unknown
+      :undecided(_) => {
+        if middle == performance.touches.size { return :unknown }
+        return find_late_slip(performance, doomed_after, max_bytes)
+      }
     }
   }
 
@@ -127,17 +167,27 @@ fn find_slip(performance: Performance, first_touch: Plate, max_bytes: Size) -> A
   :slipped(Slip { beat: alive_after + 1, touched, better })
 }
 
-// Where the solver can't decide every position, the touch that crowded the plates is still to blame
-// if the act could be saved just before it.
-fn find_crowding_slip(performance: Performance, max_bytes: Size) -> Attempt {
+// Where the solver can't decide every position, a touch after which a crash is certain is still to
+// blame if the act could be saved just before it. `doomed_after` is past the end if none is known.
+fn find_late_slip(performance: Performance, doomed_after: Int, max_bytes: Size) -> Attempt {
+  proved require performance.touches.size > 0 and doomed_after > 0
+  proved require doomed_after > performance.touches.size
+    or is_doomed(plates_after(performance, doomed_after))
   claim result.is_right(performance)
-  claim every beats: Int {
-    if fate.is_crowded(performance.plates(), beats) and performance.touches.size > 0 {
-      result is :slipped(_) | :lost_by(_)
+  claim if is_plainly_lost(performance, max_bytes) { result is :slipped(_) | :lost_by(_) }
+
+  var beat = first_crowded_beat(performance) else doomed_after
+  if beat > performance.touches.size {
+    match solver.solve(performance, max_bytes).verdict {
+      :endless(plan) => {
+        proof plan_saves(performance, plan)
+        return :still_alive
+      }
+      :doomed(_) => beat = performance.touches.size
+      :undecided(_) => return :unknown
     }
   }
 
-  beat = first_crowded_beat(performance) else return :unknown
   earlier = performance.after(beat - 1)
   :endless(plan) = solver.solve(earlier, max_bytes).verdict else return :lost_by(beat)
   :slipped(Slip {

@@ -66,6 +66,6 @@ test "a review blames the touch that crowded a wide act" (seeds: [u8; 16], touch
 test "an undecided position on the way doesn't hide the touch that crowded the plates" {
   // The routine from rounding begins A B, which is too late for B after three beats.
   performance = performed([3, 4] + List.filled(14, 100), [0, 2, 0, 1, 3, 4])
-  expect find_slip(performance, 0, 1 << 20) is :unknown
+  expect solver.solve(performance.after(3), 1 << 20).verdict is :undecided(_)
   expect of(performance, 1 << 20).attempt == :slipped(Slip { beat: 6, touched: 4, better: 0 })
 }

@@ -54,6 +54,11 @@ pub fn Round.apply(edit self, action: Action, max_bytes: Size) {
   claim if action is :hint { is_hint_given(old self, self) }
   claim if action is :touch(plate) { is_hint_followed(old self, plate, self) }
   claim are_hints_kept(old self, self)
+  claim if @remark is some(:no_way_on) { solver.sees_doom(@performance, max_bytes) }
+
+  claim if action is :ask {
+    @performance == old @performance and @remark == :reviewed(review.of(@performance, max_bytes))
+  }
 
   @remark = none
   match action {

@@ -37,6 +37,13 @@ pub spec fn is_right(verdict: Verdict, plates: [Spin]) -> Bool {
   }
 }
 
+// Whether no plate has fallen yet, and `solve` says that one must.
+pub spec fn sees_doom(performance: Performance, max_bytes: Size) -> Bool {
+  fate.is_up(performance.plates())
+    and solve(performance, max_bytes) returns _
+    and solve(performance, max_bytes).verdict is :doomed(_)
+}
+
 pub fn solve(performance: Performance, max_bytes: Size) -> Answer {
   require not performance.has_crashed()
   claim if result.verdict is :endless(plan) { act.lasts_forever(performance.periods, plan.routine) }
