@@ -245,3 +245,23 @@ test "a review knows of the crash that a hint sees, whether or not the hint was 
     expect app.reply("s").starts_with("{lost_by_four}\n{on_the_act}")
   }
 }
+
+const so_far_so_good = "You haven't gone wrong so far.\nThe act can last forever, by repeating"
+
+// The solver finds no routine for this act, but the lap is one.
+const forties: List<Period> = [2, 4] + List.filled(10, 40)
+const forties_lap = "abacabadabaeabafabagabahabaiabajabakabal"
+
+test "a review knows of a win, and gives its routine if the solver has none" {
+  routine = "40 beats: {forties_lap.upper_ascii().char_list().map(letter => "{letter}").join(" ")}"
+  var app = app_for(forties)
+  expect app.reply(forties_lap) == "Bravo! You could go on forever by repeating {routine}"
+  expect app.reply("s") == "{so_far_so_good} {routine}"
+}
+
+test "a review knows that a hint has just named a plate" {
+  var app = app_for(wide_act)
+  expect app.reply("?a?b?a?") == "Try C."
+  expect app.reply("s")
+    == "{so_far_so_good} 64 beats, too many to show here. `plates solve` prints a whole routine."
+}
