@@ -144,3 +144,36 @@ test "a review knows of every crash that a hint would see" (seeds: [u8; 6], choi
     expect review_sees_the_crash(round, false, max_bytes)
   }
 }
+
+fn Round.reviewed_routine(self, max_bytes: Size) -> List<Plate>? {
+  var asker = copy self
+  asker.apply(:ask, max_bytes)
+  some(:reviewed(review)) = asker.remark else panic("it was asked for")
+  :endless(plan) = review.verdict else return none
+  if review.attempt == :still_alive { plan.routine } else { none }
+}
+
+test "after a hint or a win, a review gives the solver's routine, or else the one that wins" (
+  seeds: [u8; 6],
+  choices: [u8; 6],
+) {
+  (periods, max_bytes) = patchy_act(seeds)
+  var round = Round.new(periods)
+  for choice in choices {
+    round.apply(:hint, max_bytes)
+    if round.remark is some(:hint(_)) {
+      var winner = copy round
+      winner.follow_hints(max_bytes)
+      some(:routine(won_with)) = winner.win else panic("the hints win")
+      expected = match solver.solve(Performance.new(periods), max_bytes).verdict {
+        :endless(plan) => plan.routine
+        else => won_with
+      }
+
+      expect round.reviewed_routine(max_bytes) == expected
+      expect winner.reviewed_routine(max_bytes) == expected
+    }
+
+    round.apply(if choice % 8 == 7 { :undo } else { :touch(choice % 4) }, max_bytes)
+  }
+}

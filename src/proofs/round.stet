@@ -53,6 +53,17 @@ pub fn review_sees_the_crash(take round: Round, has_asked: Bool, max_bytes: Size
   round.remark is some(:reviewed(review)) and review.knows_of_a_crash()
 }
 
+// While a win by a routine stands, or when a hint has just named a plate, a review says that the
+// player hasn't gone wrong and that the act is endless.
+pub fn review_sees_the_way(take round: Round, max_bytes: Size) -> Bool {
+  claim result
+
+  if round.win is not some(:routine(_)) and round.remark is not some(:hint(_)) { return true }
+
+  round.apply(:ask, max_bytes)
+  round.remark is some(:reviewed(Review { verdict: :endless(_), attempt: some(:still_alive), .. }))
+}
+
 // Whether taking each hint drops no plate and ends in a win.
 fn follows_to_a_win(take round: Round, max_bytes: Size) -> Bool {
   proved require round.remark is some(:hint(_)) and round.win is none
