@@ -23,6 +23,8 @@ None.
     get without it.
 11. Wherever a hint would say that a crash is certain, a review calls the act doomed, blames a touch or
     says that a crash is certain.
+12. While a win by a routine stands, or when a hint has just named a plate, a review says that I
+    haven't gone wrong and that the act can last forever.
 
 ## Other rules
 - A plate of period p needs a touch in every p beats in a row, and all plates start as if they had
@@ -32,6 +34,9 @@ None.
 - If a crash is certain, but the solver can't find the touch that lost the act, a review gives a beat
   by which it was lost, even if the act itself is undecided. That's the first beat at which more than
   k plates had at most k beats left. If there's none, it can be as late as the latest touch.
+- Where the solver finds no routine from the start, a review gives the one that I won with, or that
+  following the hints would win with. It needn't wait for a hint, if the solver can decide my
+  position. If that routine is too long to spell out, the review doesn't say that `solve` prints one.
 - A hint, asking the solver before a win, and a wrong call all count as help, even after a restart.
 - Each level keeps its touches and its best star until the program ends. Nothing is saved.
 - A routine is shortened where that's easy, but needn't be the shortest. The game only spells out

@@ -58,7 +58,7 @@ fn on_remark(remark: Remark) -> Text {
 
 fn on_review(review: Review) -> Text {
   verdict = match review.verdict {
-    :endless(plan) => "The act can last forever, by repeating {routine(plan.routine)}"
+    :endless(plan) => "The act can last forever, by repeating {routine(plan.routine, can_be_printed: not review.is_from_play)}"
     :doomed(cause) => "The act was doomed from the start. {wording.cause(cause)}"
     :undecided(limit) => "Undecided. {wording.limit(limit)}"
   }
@@ -75,7 +75,9 @@ fn on_attempt(attempt: Attempt) -> Text {
   }
 }
 
-fn routine(touches: [Plate]) -> Text {
+fn routine(touches: [Plate], can_be_printed: Bool = true) -> Text {
   if touches.size <= longest_shown { return wording.routine(touches) }
-  "{touches.size.with_commas()} beats, too many to show here. `plates solve` prints a whole routine."
+
+  length = "{touches.size.with_commas()} beats, too many to show here."
+  if can_be_printed { "{length} `plates solve` prints a whole routine." } else { length }
 }

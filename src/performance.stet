@@ -98,7 +98,12 @@ pub fn Performance.after(self, beats: Size) -> Performance {
 
 // If the latest touches could be repeated forever, returns the fewest that could.
 pub fn Performance.closing_routine(self) -> List<Plate>? {
-  claim if result is some(routine) { act.lasts_forever(@periods, routine) }
+  claim if result is some(routine) {
+    act.lasts_forever(@periods, routine)
+      and fate.are_in_range(routine, @periods.size)
+      and @is_won_by([])
+  }
+
   claim (result is none)
     == every start in 0..@touches.size { not act.lasts_forever(@periods, @touches[start..]) }
 
@@ -128,4 +133,27 @@ pub fn Performance.closing_routine(self) -> List<Plate>? {
   }
 
   none
+}
+
+// Returns the routine that these further touches would win with, which may be before their end.
+pub fn Performance.winning_routine(self, touches: [Plate]) -> List<Plate> {
+  proved require @is_won_by(touches)
+  claim fate.is_plan(fate.at_start(@periods), [], result)
+
+  var ahead = copy self, played = 0
+  loop {
+    invariant 0 <= played <= touches.size and ahead.periods == @periods
+    invariant ahead.is_won_by(touches[played..])
+
+    if ahead.closing_routine() is some(routine) {
+      proof fate.routine_is_plan(@periods, routine)
+      return routine
+    }
+
+    spec before = ahead
+    proof fate.split_touches(before.plates(), touches[played..], 0)
+    ahead.touch(touches[played])
+    proof first_touch_is_taken(before, touches[played..], ahead)
+    played += 1
+  }
 }

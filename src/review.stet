@@ -1,7 +1,7 @@
 // Answers the question after a performance: could it have lasted forever, and where did it go wrong?
 import ./act { Plate }
 import ./fate { Spin, is_doomed }
-import ./performance { Performance }
+import ./performance { Performance, plan_leads_to_a_win, win_is_not_doomed }
 import ./search { Plan }
 import ./solver { Verdict }
 
@@ -18,10 +18,18 @@ pub type Attempt =
 
 // The verdict is on the act from its start. There's an attempt if that's `endless`, or if it's
 // undecided and the attempt is known to be lost.
-pub data Review { verdict: Verdict, attempt: Attempt? }
+pub data Review {
+  verdict: Verdict,
+  attempt: Attempt?,
+  is_from_play: Bool = false,  // The solver found no routine from the start, but this game has one.
+}
 
 pub fn Review.knows_of_a_crash(self) -> Bool {
   @verdict is :doomed(_) or @attempt is some(:slipped(_) | :lost_by(_))
+}
+
+pub fn Review.knows_a_way_on(self) -> Bool {
+  @verdict is :endless(_) and @attempt is some(:still_alive)
 }
 
 pub spec fn Review.is_right(self, performance: Performance) -> Bool {
@@ -97,12 +105,21 @@ spec fn is_plainly_lost(performance: Performance, max_bytes: Size) -> Bool {
     or any beats: Int { fate.is_crowded(performance.plates(), beats) }
 }
 
-pub fn of(performance: Performance, max_bytes: Size) -> Review {
+// `way_on` is any further touches that are known to win, which the solver might not find again.
+pub fn of(performance: Performance, max_bytes: Size, way_on: List<Plate>? = none) -> Review {
+  proved require if way_on is some(touches) { performance.is_won_by(touches) }
+  claim if way_on is not none { result.knows_a_way_on() }
   claim result.is_right(performance)
   claim if is_plainly_lost(performance, max_bytes) { result.knows_of_a_crash() }
 
   prove if performance.touches.is_empty() { performance.after(0) == performance }
   verdict = solver.solve(performance.after(0), max_bytes).verdict
+  if way_on is some(touches) {
+    proof win_is_not_doomed(performance, touches)
+    if verdict is :undecided(_) { return from_play(performance, touches) }
+    return Review { verdict, attempt: :still_alive }
+  }
+
   attempt: Attempt? = match verdict {
     :endless(plan) => find_slip(performance, saving_touch(performance.after(0), plan), max_bytes)
     :doomed(_) => none
@@ -127,8 +144,22 @@ fn of_undecided_act(performance: Performance, take verdict: Verdict, max_bytes: 
 
   match solver.solve(performance, max_bytes).verdict {
     :doomed(_) => Review { verdict, attempt: :lost_by(performance.touches.size) }
-    :endless(_) | :undecided(_) => Review { verdict, attempt: none }
+    :endless(plan) => {
+      proof plan_leads_to_a_win(performance, plan.opening, plan.routine)
+      from_play(performance, plan.opening + plan.routine)
+    }
+    :undecided(_) => Review { verdict, attempt: none }
   }
+}
+
+// Any routine that wins would have done from the start, too.
+fn from_play(performance: Performance, way_on: [Plate]) -> Review {
+  proved require performance.is_won_by(way_on)
+  claim result.is_right(performance) and result.knows_a_way_on()
+
+  proof win_is_not_doomed(performance, way_on)
+  plan = Plan { opening: [], routine: performance.winning_routine(way_on) }
+  Review { verdict: :endless(plan), attempt: :still_alive, is_from_play: true }
 }
 
 // Once a crash is certain it stays so, which lets a binary search find the beat.

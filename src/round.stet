@@ -5,7 +5,7 @@ part proofs/round
 import ./act { Period, Plate }
 import ./fate { is_doomed }
 import ./leads { Leads }
-import ./performance { Performance }
+import ./performance { Performance, first_touch_is_taken, plan_leads_to_a_win }
 import ./review { Review }
 import ./solver { Cause, Limit }
 
@@ -34,6 +34,7 @@ pub type Round {
   leads: Leads = Leads.new(),
 }
   claim if @win is some(:routine(touches)) { act.lasts_forever(@performance.periods, touches) }
+  claim if @win is some(:routine(_)) { @performance.is_won_by([]) }
   claim if @win is some(:called_doomed(cause)) {
     solver.is_right(:doomed(cause), fate.at_start(@performance.periods))
   }
@@ -56,9 +57,7 @@ pub fn Round.apply(edit self, action: Action, max_bytes: Size) {
   claim are_hints_kept(old self, self)
   claim if @remark is some(:no_way_on) { solver.sees_doom(@performance, max_bytes) }
 
-  claim if action is :ask {
-    @performance == old @performance and @remark == :reviewed(review.of(@performance, max_bytes))
-  }
+  claim if action is :ask { is_review_given(old self, max_bytes, self) }
 
   @remark = none
   match action {
@@ -68,7 +67,7 @@ pub fn Round.apply(edit self, action: Action, max_bytes: Size) {
     :hint => @hint(max_bytes)
     :call_doomed => @call_doomed(max_bytes)
     :ask => {
-      @remark = :reviewed(review.of(@performance, max_bytes))
+      @remark = :reviewed(review.of(@performance, max_bytes, @known_way_on()))
       if @win is none { @was_helped = true }
     }
   }
@@ -94,7 +93,7 @@ fn Round.touch(edit self, plate: Plate) {
 
   spec before = @performance
   @performance.touch(plate)
-  proof if @hinted.first() == plate { hint_is_taken(before, @hinted, @performance) }
+  proof if @hinted.first() == plate { first_touch_is_taken(before, @hinted, @performance) }
   if @hinted.first() == plate { _ = @hinted.remove(0) } else { @hinted.clear() }
   if @performance.closing_routine() is some(touches) { @win = :routine(touches) }
 }
@@ -137,6 +136,17 @@ fn Round.hint(edit self, max_bytes: Size) {
   plate = @hinted.first() else return
   @remark = :hint(plate)
   @leads.note(@performance, @hinted)
+}
+
+// Returns touches that win from here, if a win or a hint has shown any. A win needs no more.
+fn Round.known_way_on(self) -> List<Plate>? {
+  claim if result is some(touches) { @performance.is_won_by(touches) }
+  claim if @win is some(:routine(_)) or not @hinted.is_empty() { result is not none }
+
+  if @win is some(:routine(_)) { return [] }
+
+  touches = if @hinted.is_empty() { @leads.recall(@performance) } else { @hinted }
+  if touches.is_empty() { none } else { touches }
 }
 
 // The call is about the act, and not about the position that the player has got it into.

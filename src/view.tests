@@ -5,8 +5,8 @@ import ./helpers { keys_from }
 
 with Desk = backstage.Tray.new()
 
-fn app_for(periods: [Period]) -> App {
-  App.new(Game.new([Level { title: "Test", periods }], 0, 1 << 24))
+fn app_for(periods: [Period], max_bytes: Size = 1 << 24) -> App {
+  App.new(Game.new([Level { title: "Test", periods }], 0, max_bytes))
 }
 
 // Returns the text on a screen of this size just after these keys are typed.
@@ -264,4 +264,21 @@ test "a review knows that a hint has just named a plate" {
   expect app.reply("?a?b?a?") == "Try C."
   expect app.reply("s")
     == "{so_far_so_good} 64 beats, too many to show here. `plates solve` prints a whole routine."
+}
+
+test "a review gives the routine that the hints lead to, where the start is undecided" {
+  var app = app_for([3, 5, 10, 11, 13, 15, 69, 133, 143, 153, 186, 197], 1 << 20)
+  expect app.reply("s").starts_with("Undecided.")
+
+  said = app.reply(each("as", "a?s"))
+  var reply = app.reply("?")
+  while reply.starts_with("Try ") { reply = app.reply("{reply[4..5]}?") }
+  (_, some(routine)) = reply.cut_text("repeating ") else panic("the hints win")
+  expect said == "{so_far_so_good} {routine.trim_suffix(" `plates solve` prints a whole routine.")}"
+}
+
+test "a review doesn't send the player to `solve` for a routine that it can't find" {
+  var app = app_for([2, 4, 8] + List.filled(12, 96))
+  lap = "defghijklmno".char_list().map(slow => "abacaba{slow}").join("")
+  expect app.reply("{lap}s") == "{so_far_so_good} 96 beats, too many to show here."
 }

@@ -51,3 +51,38 @@ pub proof fn is_whole_game(performance: Performance, touches: [Plate]) {
     fate.split_touches(performance.plates(), touches, 0)
   }
 }
+
+pub proof fn plan_leads_to_a_win(performance: Performance, opening: [Plate], routine: [Plate]) {
+  require fate.is_plan(performance.plates(), opening, routine),
+    act.lasts_forever(performance.periods, routine)
+  claim if performance.periods.size > 0 {
+    routine.size > 0 and performance.is_won_by(opening + routine)
+  } else {
+    opening.size + routine.size == 0
+  }
+
+  prove (performance.touches + (opening + routine))[performance.touches.size + opening.size..]
+    == routine
+}
+
+pub proof fn first_touch_is_taken(before: Performance, touches: [Plate], after: Performance) {
+  require touches.size > 0, before.is_won_by(touches)
+  require after.periods == before.periods, after.touches == before.touches + [touches[0]]
+  claim fate.is_up(after.plates()) and after.is_won_by(touches[1..])
+
+  fate.split_touches(before.plates(), touches, 1)
+  prove after.touches + touches[1..] == before.touches + touches
+}
+
+pub proof fn win_is_not_doomed(performance: Performance, touches: [Plate]) {
+  require performance.is_won_by(touches), touches.size <= 1 << 48
+  claim not fate.is_doomed(performance.plates()) and not fate.is_doomed_act(performance.periods)
+
+  is_whole_game(performance, touches)
+  fate.winning_game_is_not_doomed(performance.periods, performance.touches + touches, 0)
+  fate.winning_game_is_not_doomed(
+    performance.periods,
+    performance.touches + touches,
+    performance.touches.size,
+  )
+}

@@ -159,7 +159,7 @@ pub proof fn plan_is_not_doomed(
   beats: Int,
 ) {
   require has_periods(plates, periods), is_within_periods(plates), is_plan(plates, opening, routine)
-  require 0 < routine.size <= 1 << 48, 0 <= beats <= opening.size + routine.size
+  require 0 < routine.size <= 1 << 49, 0 <= beats <= opening.size + routine.size
   claim not is_doomed(after_touches(plates, (opening + routine)[..beats]))
 
   touches = opening + routine
@@ -182,7 +182,7 @@ pub proof fn plan_is_not_doomed(
 }
 
 pub proof fn winning_game_is_not_doomed(periods: [Period], touches: [Plate], beats: Int) {
-  require is_winning_game(periods, touches), 0 <= beats <= touches.size <= 1 << 48
+  require is_winning_game(periods, touches), 0 <= beats <= touches.size <= 1 << 49
   claim not is_doomed(after_touches(at_start(periods), touches[..beats]))
 
   prove every start in 0..touches.size {
@@ -193,6 +193,15 @@ pub proof fn winning_game_is_not_doomed(periods: [Period], touches: [Plate], bea
     prove touches[..start] + touches[start..] == touches
     plan_is_not_doomed(periods, at_start(periods), touches[..start], touches[start..], beats)
   }
+}
+
+pub proof fn routine_is_plan(periods: [Period], routine: [Plate]) {
+  require act.lasts_forever(periods, routine),
+    are_in_range(routine, periods.size),
+    routine.size <= 1 << 48
+  claim is_plan(at_start(periods), [], routine)
+
+  if routine.size > 0 { replay_stays_up(at_start(periods), routine, routine) }
 }
 
 pub proof fn plan_has_routine(plates: [Spin], opening: [Plate], routine: [Plate]) {

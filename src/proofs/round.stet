@@ -61,7 +61,7 @@ pub fn review_sees_the_way(take round: Round, max_bytes: Size) -> Bool {
   if round.win is not some(:routine(_)) and round.remark is not some(:hint(_)) { return true }
 
   round.apply(:ask, max_bytes)
-  round.remark is some(:reviewed(Review { verdict: :endless(_), attempt: some(:still_alive), .. }))
+  round.remark is some(:reviewed(review)) and review.knows_a_way_on()
 }
 
 // Whether taking each hint drops no plate and ends in a win.
@@ -116,24 +116,10 @@ spec fn is_hint_followed(before: Round, plate: Plate, after: Round) -> Bool {
       or (after.win is none and after.hinted.size == before.hinted.size - 1 > 0))
 }
 
-proof fn plan_leads_to_a_win(performance: Performance, opening: [Plate], routine: [Plate]) {
-  require fate.is_plan(performance.plates(), opening, routine),
-    act.lasts_forever(performance.periods, routine)
-  claim if performance.periods.size > 0 {
-    routine.size > 0 and performance.is_won_by(opening + routine)
-  } else {
-    opening.size + routine.size == 0
-  }
-
-  prove (performance.touches + (opening + routine))[performance.touches.size + opening.size..]
-    == routine
-}
-
-proof fn hint_is_taken(before: Performance, hinted: [Plate], after: Performance) {
-  require hinted.size > 0, before.is_won_by(hinted)
-  require after.periods == before.periods, after.touches == before.touches + [hinted[0]]
-  claim fate.is_up(after.plates()) and after.is_won_by(hinted[1..])
-
-  fate.split_touches(before.plates(), hinted, 1)
-  prove after.touches + hinted[1..] == before.touches + hinted
+// A review knows of any win or hint, and of any crash that a hint would see.
+spec fn is_review_given(before: Round, max_bytes: Size, after: Round) -> Bool {
+  some(:reviewed(review)) = after.remark else return false
+  (not solver.sees_doom(before.performance, max_bytes) or review.knows_of_a_crash())
+    and ((before.win is not some(:routine(_)) and before.hinted.is_empty())
+      or review.knows_a_way_on())
 }
