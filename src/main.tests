@@ -556,3 +556,33 @@ test "a book that doesn't fit in memory is undecided once the terminal is restor
     () => check_last_words(start_command("", has_terminal: true), 3, undecided_line),
   )
 }
+
+test "a wide act is told of the memory limit if a search reached it, and only then" with scenarios {
+  with_tool(() => {
+    check_solve("4 4 9 11 14 15 20 65 96 134 145 186 --memory 1", 3, [
+      "Plates: A=4 B=4 C=9 D=11 E=14 F=15 G=20 H=65 I=96 J=134 K=145 L=186 (load 93.6%)",
+      undecided_line,
+      "States searched: 95,466",
+    ])
+    check_solve("3 4 5 16 46 72 97 126 141 170 190 --memory 1", 3, [
+      "Plates: A=3 B=4 C=5 D=16 E=46 F=72 G=97 H=126 I=141 J=170 K=190 (load 91.8%)",
+      undecided_line,
+      "States searched: 130,067",
+    ])
+    check_solve("3 4 5 16 46 72 97 126 141 170 190 --memory 2", 0, [
+      "Plates: A=3 B=4 C=5 D=16 E=46 F=72 G=97 H=126 I=141 J=170 K=190 (load 91.8%)",
+      "Doomed. Every way of keeping up A, B, C, D, E, F, G, H, I and J ends in a crash.",
+      "States searched: 94,145",
+    ])
+    check_solve("2 4 40 40 40 40 40 40 40 40 40 40 --memory 1", 3, [
+      "Plates: A=2 B=4 C=40 D=40 E=40 F=40 G=40 H=40 I=40 J=40 K=40 L=40 (load 100.0%)",
+      "Undecided. The plates' times don't fit in one word, and no shortcut settles it.",
+      "States searched: 35",
+    ])
+    check_solve("3 4 8 8 64 64 64 64 64 64 64 64", 3, [
+      "Plates: A=3 B=4 C=8 D=8 E=64 F=64 G=64 H=64 I=64 J=64 K=64 L=64 (load 95.8%)",
+      "Undecided. The plates' times don't fit in one word, and no shortcut settles it.",
+      "States searched: 910",
+    ])
+  })
+}

@@ -282,3 +282,10 @@ test "a review doesn't send the player to `solve` for a routine that it can't fi
   lap = "defghijklmno".char_list().map(slow => "abacaba{slow}").join("")
   expect app.reply("{lap}s") == "{so_far_so_good} 96 beats, too many to show here."
 }
+
+const out_of_memory = "Undecided. The search reached its memory limit, which --memory raises."
+
+test "every question in a wide act gives the memory limit as its reason, if a search reached it" {
+  var app = app_for([4, 4, 9, 11, 14, 15, 20, 65, 96, 134, 145, 186], 1 << 20)
+  expect app.reply(each("?", "x", "s")) == out_of_memory
+}
