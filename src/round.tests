@@ -177,3 +177,35 @@ test "after a hint or a win, a review gives the solver's routine, or else the on
     round.apply(if choice % 8 == 7 { :undo } else { :touch(choice % 4) }, max_bytes)
   }
 }
+
+// The reason that's given, if the whole answer is that it's undecided.
+fn Round.reason_for(self, question: Action, max_bytes: Size) -> Limit? {
+  var asker = copy self
+  asker.apply(question, max_bytes)
+  match asker.remark {
+    some(:undecided(limit)) => limit
+    some(:reviewed(Review { verdict: :undecided(limit), attempt: none, .. })) => limit
+    else => none
+  }
+}
+
+test "the word's size is only blamed where more memory wouldn't change the answer" (
+  seeds: [u8; 4],
+  choices: [u8; 3],
+) {
+  quick = List.filled_by(4, plate => Period(2 + 3 * plate + seeds[plate] % 4))
+  touches = choices[..each(0, 1, 3)].map(choice => Plate(choice % 4))
+  round = played(quick + List.filled(9, 60), touching(touches))
+  max_bytes = each(0, 2500, 4000)
+  for question in [Action.hint, Action.call_doomed, Action.ask] {
+    if round.reason_for(question, max_bytes) == :word_size {
+      expect round.reason_for(question, 1 << 20) == :word_size
+    }
+  }
+
+  // A review makes the searches of both the others.
+  if round.reason_for(:ask, max_bytes) == :word_size {
+    expect round.reason_for(:hint, max_bytes) == :word_size
+    expect round.reason_for(:call_doomed, max_bytes) == :word_size
+  }
+}
