@@ -49,6 +49,8 @@ None.
   It's 0 if a shortcut needs no search.
 - Each state that a search enters counts as at least 16 bytes against the memory limit, even once
   its memory is reused. So the limit also bounds the time, and can be reached with memory to spare.
+- An undecided answer gives the memory limit as its reason if any search for it stopped there, even a
+  shortcut's. For a review that says nothing else, that includes the searches from my own position.
 - A plan counts as 24 bytes a beat against the memory limit. If it doesn't fit, the act is undecided.
   The plans that the game keeps come on top of the limit: one for its hints, one for its latest
   review, and one for each line of play in which I've had a hint.

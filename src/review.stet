@@ -148,7 +148,8 @@ fn of_undecided_act(performance: Performance, take verdict: Verdict, max_bytes: 
       proof plan_leads_to_a_win(performance, plan.opening, plan.routine)
       from_play(performance, plan.opening + plan.routine)
     }
-    :undecided(_) => Review { verdict, attempt: none }
+    :undecided(:word_size) => Review { verdict, attempt: none }
+    :undecided(:memory) => Review { verdict: :undecided(:memory), attempt: none }
   }
 }
 

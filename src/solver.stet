@@ -22,6 +22,7 @@ pub type Cause =
   // These plates would crash even with no others.
   | exhausted(List<Plate>)
 
+// It's `memory` if any search stopped at the limit, since more might then settle the act.
 pub type Limit = memory | word_size
 
 // `states` is how many the searches entered, in all.
@@ -102,7 +103,7 @@ fn reaches_routine(timers: [Timer], plan: Plan) -> Bool {
   true
 }
 
-type Solver { max_bytes: Size, states: Int = 0 }
+type Solver { max_bytes: Size, states: Int = 0, limit: Limit = :word_size }
 
 fn Solver.decide(edit self, timers: [Timer]) -> Verdict {
   claim is_right(result, spins(timers))
@@ -114,7 +115,7 @@ fn Solver.decide(edit self, timers: [Timer]) -> Verdict {
   if @search_shorter_periods(timers) is some(plan) { return :endless(plan) }
 
   // Rounding comes last, so that an act that the search decides keeps the search's routine.
-  searched: Verdict = if layout.fits(timers) { @search(timers) } else { :undecided(:word_size) }
+  searched: Verdict = if layout.fits(timers) { @search(timers) } else { :undecided(@limit) }
   if searched is :undecided(_) and by_rounding(timers, @max_bytes) is some(verdict) {
     return verdict
   }
@@ -307,6 +308,7 @@ fn Solver.search_for_doom(edit self, timers: [Timer]) -> Prospect {
 
   (found, states) = search.prospect(timers, @max_bytes)
   @states += states
+  if found is :open { @limit = :memory }
   found
 }
 
@@ -334,6 +336,9 @@ fn Solver.search(edit self, timers: [Timer]) -> Verdict {
       :endless(Plan { opening, routine })
     }
     :exhausted => :doomed(:exhausted(blame(timers, plates)))
-    :out_of_memory => :undecided(:memory)
+    :out_of_memory => {
+      @limit = :memory
+      :undecided(:memory)
+    }
   }
 }
