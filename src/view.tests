@@ -289,3 +289,16 @@ test "every question in a wide act gives the memory limit as its reason, if a se
   var app = app_for([4, 4, 9, 11, 14, 15, 20, 65, 96, 134, 145, 186], 1 << 20)
   expect app.reply(each("?", "x", "s")) == out_of_memory
 }
+
+test "a question that's only answered with Undecided costs no star" {
+  var app = app_for(forties)
+  expect app.reply(each("?", "s")) == too_wide
+  expect app.settle(forties_lap).lines()[0].ends_with("★")
+}
+
+test "an undecided answer doesn't forgive earlier help, or excuse the rest of a review" {
+  var app = app_for(forties)
+  expect app.reply("aaaas") == "{lost_by_four}\n{too_wide}"
+  expect app.reply(each("r?", "rs")) == too_wide
+  expect app.settle(forties_lap).lines()[0].ends_with("☆")
+}
