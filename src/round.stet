@@ -55,6 +55,7 @@ pub fn Round.apply(edit self, action: Action, max_bytes: Size) {
   claim if action is :hint { is_hint_given(old self, self) }
   claim if action is :touch(plate) { is_hint_followed(old self, plate, self) }
   claim are_hints_kept(old self, self)
+  claim @was_helped == (old @was_helped or is_helped_now(self))
   claim if @remark is some(:no_way_on) { solver.sees_doom(@performance, max_bytes) }
 
   claim if action is :ask { is_review_given(old self, max_bytes, self) }

@@ -123,3 +123,12 @@ spec fn is_review_given(before: Round, max_bytes: Size, after: Round) -> Bool {
     and ((before.win is not some(:routine(_)) and before.hinted.is_empty())
       or review.knows_a_way_on())
 }
+
+// The latest answer told a player who hasn't won something about the act or their position.
+spec fn is_helped_now(round: Round) -> Bool {
+  round.win is none and match round.remark {
+    some(:hint(_) | :no_way_on | :wrong_call) => true
+    some(:reviewed(review)) => review.verdict is not :undecided(_) or review.attempt is not none
+    some(:undecided(_) | :stopped | :finished_book) | none => false
+  }
+}
