@@ -38,6 +38,7 @@ None.
   following the hints would win with. It needn't wait for a hint, if the solver can decide my
   position. If that routine is too long to spell out, the review doesn't say that `solve` prints one.
 - A hint, asking the solver before a win, and a wrong call all count as help, even after a restart.
+  A question whose whole answer is "Undecided" and its reason doesn't.
 - Each level keeps its touches and its best star until the program ends. Nothing is saved.
 - A routine is shortened where that's easy, but needn't be the shortest. The game only spells out
   one of up to 60 beats, while `solve` prints any.

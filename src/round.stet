@@ -68,8 +68,10 @@ pub fn Round.apply(edit self, action: Action, max_bytes: Size) {
     :hint => @hint(max_bytes)
     :call_doomed => @call_doomed(max_bytes)
     :ask => {
-      @remark = :reviewed(review.of(@performance, max_bytes, @known_way_on()))
-      if @win is none { @was_helped = true }
+      answer = review.of(@performance, max_bytes, @known_way_on())
+      is_undecided = answer.verdict is :undecided(_) and answer.attempt is none
+      if @win is none and not is_undecided { @was_helped = true }
+      @remark = :reviewed(answer)
     }
   }
 }
@@ -119,14 +121,13 @@ fn Round.hint(edit self, max_bytes: Size) {
 
   if @win is not none or @performance.has_crashed() { return }
 
-  @was_helped = true
   if @hinted.is_empty() {
     match solver.solve(@performance, max_bytes).verdict {
       :endless(plan) => {
         proof plan_leads_to_a_win(@performance, plan.opening, plan.routine)
         @hinted = plan.opening + plan.routine
       }
-      :doomed(_) => @remark = :no_way_on
+      :doomed(_) => (@remark, @was_helped) = (:no_way_on, true)
       :undecided(limit) => {
         @hinted = @leads.recall(@performance)
         if @hinted.is_empty() { @remark = :undecided(limit) }
@@ -135,7 +136,7 @@ fn Round.hint(edit self, max_bytes: Size) {
   }
 
   plate = @hinted.first() else return
-  @remark = :hint(plate)
+  (@remark, @was_helped) = (:hint(plate), true)
   @leads.note(@performance, @hinted)
 }
 
