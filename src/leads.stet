@@ -57,7 +57,6 @@ pub fn Leads.recall(self, performance: Performance) -> List<Plate> {
     lead => played.size < lead.game.size and lead.game.value.starts_with(played)
   ) else return []
   rest = copy lead.game.value[played.size..]
-  prove played + rest == lead.game.value
   proof is_whole_game(performance, rest)
   rest
 }

@@ -142,6 +142,7 @@ pub fn Performance.winning_routine(self, touches: [Plate]) -> List<Plate> {
 
   var ahead = copy self, played = 0
   loop {
+    // The touches that are left still win, so they can't run out first.
     invariant 0 <= played <= touches.size and ahead.periods == @periods
     invariant ahead.is_won_by(touches[played..])
 

@@ -1,4 +1,6 @@
 // Answers the question after a performance: could it have lasted forever, and where did it go wrong?
+part proofs/review
+
 import ./act { Plate }
 import ./fate { Spin, is_doomed }
 import ./performance { Performance, plan_leads_to_a_win, win_is_not_doomed }
@@ -82,23 +84,6 @@ fn saving_touch(performance: Performance, plan: Plan) -> Plate {
   touch
 }
 
-proof fn plan_saves(performance: Performance, plan: Plan) {
-  require plan.suits(performance.plates())
-  claim not is_doomed(performance.plates())
-
-  fate.stays_within_periods(fate.at_start(performance.periods), performance.touches)
-  fate.plan_has_routine(performance.plates(), plan.opening, plan.routine)
-  if plan.routine.size > 0 {
-    fate.plan_is_not_doomed(
-      performance.periods,
-      performance.plates(),
-      plan.opening,
-      plan.routine,
-      0,
-    )
-  }
-}
-
 // Counting shows that a crash is certain, or else the solver does.
 spec fn is_plainly_lost(performance: Performance, max_bytes: Size) -> Bool {
   solver.sees_doom(performance, max_bytes)
@@ -112,7 +97,6 @@ pub fn of(performance: Performance, max_bytes: Size, way_on: List<Plate>? = none
   claim result.is_right(performance)
   claim if is_plainly_lost(performance, max_bytes) { result.knows_of_a_crash() }
 
-  prove if performance.touches.is_empty() { performance.after(0) == performance }
   verdict = solver.solve(performance.after(0), max_bytes).verdict
   if way_on is some(touches) {
     proof win_is_not_doomed(performance, touches)

@@ -57,7 +57,6 @@ pub fn Round.apply(edit self, action: Action, max_bytes: Size) {
   claim are_hints_kept(old self, self)
   claim @was_helped == (old @was_helped or is_helped_now(self))
   claim if @remark is some(:no_way_on) { solver.sees_doom(@performance, max_bytes) }
-
   claim if action is :ask { is_review_given(old self, max_bytes, self) }
 
   @remark = none

@@ -79,7 +79,6 @@ pub proof fn win_is_not_doomed(performance: Performance, touches: [Plate]) {
   claim not fate.is_doomed(performance.plates()) and not fate.is_doomed_act(performance.periods)
 
   is_whole_game(performance, touches)
-  fate.winning_game_is_not_doomed(performance.periods, performance.touches + touches, 0)
   fate.winning_game_is_not_doomed(
     performance.periods,
     performance.touches + touches,

@@ -190,7 +190,6 @@ pub proof fn winning_game_is_not_doomed(periods: [Period], touches: [Plate], bea
       not is_doomed(after_touches(at_start(periods), touches[..beats]))
     }
   } by {
-    prove touches[..start] + touches[start..] == touches
     plan_is_not_doomed(periods, at_start(periods), touches[..start], touches[start..], beats)
   }
 }
