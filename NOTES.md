@@ -1,7 +1,9 @@
 # Notes
 
 ## Open questions about the spec
-None.
+- Should "Bravo!" stop saying that "`plates solve` prints a whole routine" after a win of over 60
+  beats? That's false where the solver can't decide the act, such as a 2, a 4 and an 8 with twelve
+  96s. A review leaves it out there, but a win can't tell without running the solver.
 
 ## Rules that must always hold
 1. A routine that I'm offered keeps every plate up, however often I repeat it, and however wide the act.
