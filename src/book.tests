@@ -3,7 +3,7 @@ import ./plain
 
 const plenty = 1 << 28
 
-// A book as the ticket words it, by the plain search.
+// A book as README.md words it, by the plain search.
 fn plain_book(plates: Size, longest: Int) -> List<Puzzle> {
   var puzzles = List<Puzzle>()
   for periods in all_acts(plates, longest).sorted_by(periods => periods.sum()) {
@@ -31,7 +31,7 @@ test "small books agree with the plain search" {
   expect make(Edition { plates, longest }, plenty) == plain_book(plates, longest)
 }
 
-test "the books have the ticket's lengths" {
+test "books 3 to 6 have 2, 7, 29 and 137 puzzles" {
   (plates, length) = each((3, 2), (4, 7), (5, 29), (6, 137))
   expect make(Edition { plates, longest: 20 }, plenty)?.size == length
 }
