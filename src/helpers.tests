@@ -3,6 +3,8 @@ import ./act { Period, Plate }
 import ./layout { Timer }
 import ./performance { Performance }
 
+pub const out_of_memory = "Undecided. The search reached its memory limit, which --memory raises."
+
 // The timers at the start of an act.
 pub fn fresh(periods: [Period]) -> List<Timer> {
   periods.map(period => Timer { period, time_left: period })

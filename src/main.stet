@@ -180,7 +180,7 @@ fn report(refusal: Refusal) -> u8 {
   }
 }
 
-fn main() -> u8 {
+pub fn main() -> u8 {
   options = cli.read<Options>("plates") catch e { return cli.report(e) }
   max_bytes = options.memory << 20
   match options.command {
