@@ -27,6 +27,11 @@ test "book prints its puzzles, and their answers only when it's asked" with scen
       "5. 2 6 6 6: endless",
       "Puzzles: 5",
     ])
+    check_book("3 --answers", [
+      "1. 3 3 3: endless",
+      "2. 2 4 4: endless",
+      "Puzzles: 2",
+    ])
     check_book("3 --longest 3", [
       "1. 3 3 3",
       "Puzzles: 1",

@@ -33,12 +33,41 @@ test "solve prints each kind of verdict" with scenarios {
   })
 }
 
+test "solve takes a single plate, and names plates past Z with two letters" with scenarios {
+  with_tool(() => {
+    check_solve("1", 0, [
+      "Plates: A=1 (load 100.0%)",
+      "Endless. Repeat 1 beat: A",
+      "States searched: 0",
+    ])
+
+    names = "A B C D E F G H I J K L M N O P Q R S T U V W X Y Z AA AB"
+    check_solve("28 ".repeat(28), 0, [
+      "Plates: {names.replace(" ", "=28 ")}=28 (load 100.0%)",
+      "Endless. Repeat 28 beats: {names}",
+      "States searched: 0",
+    ])
+  })
+}
+
+test "solve blames plates in the order of the row, and leaves out the blameless" with scenarios {
+  with_tool(() => {
+    check_solve("12 2 100 3", 0, [
+      "Plates: A=12 B=2 C=100 D=3 (load 92.7%)",
+      "Doomed. Every way of keeping up A, B and D ends in a crash.",
+      "States searched: 0",
+    ])
+  })
+}
+
 test "an act needs plates, with whole periods of at least 1" with scenarios {
   with_tool(() => {
     for periods in ["", "0", "2 -3", "2.5", "two", "2 --memory 0", "9223372036854775808"] {
       refused = run_command("solve {periods}")
       expect refused.exit_code == 2 and refused.stdout == "" and refused.stderr != ""
     }
+
+    check_refused("solve 2 0", "least")
   })
 }
 
