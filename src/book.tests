@@ -1,7 +1,5 @@
-import ./helpers { all_acts }
+import ./helpers { all_acts, plenty }
 import ./plain
-
-const plenty = 1 << 28
 
 // A book as README.md words it, by the plain search.
 fn plain_book(plates: Size, longest: Int) -> List<Puzzle> {

@@ -1,4 +1,5 @@
 import ./act { Period }
+import ./helpers { forties }
 import ./round { Action }
 
 // Each digit touches that plate.
@@ -50,6 +51,6 @@ test "a review that can't find the slip still says that a crash is certain" {
   // After 85 beats, all sixteen plates have at most 15 left.
   expect said_after([3] + List.filled(15, 100), "0".repeat(90), :ask)
     .starts_with("A crash is certain, and has been since beat 85 at the latest.\nThe act can last")
-  expect said_after([2, 4] + List.filled(10, 40), "0000", :ask)
+  expect said_after(forties, "0000", :ask)
     .starts_with("A crash is certain, and has been since beat 4 at the latest.\nUndecided.")
 }

@@ -1,4 +1,4 @@
-const plenty = 1 << 28
+import ./helpers { plenty }
 
 fn Game.touch_all(edit self, plates: [Size]) {
   for plate in plates { @apply(:touch(plate)) }

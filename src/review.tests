@@ -1,13 +1,4 @@
-import ./helpers { performed }
-import ./plain
-
-const plenty = 1 << 28
-
-fn can_go_on(performance: Performance) -> Bool {
-  periods = performance.periods.map(period => Int(period))
-  times = List.filled_by(periods.size, plate => performance.time_left(plate))
-  not times.has(0) and plain.can_last(periods, times)
-}
+import ./helpers { can_go_on, performed, plenty }
 
 test "it names the touch that made the crash certain, which may be long before it" {
   review = of(performed([2, 4, 4], [0, 0, 1, 0]), plenty)

@@ -1,7 +1,4 @@
-import ./helpers { all_acts, easy_act, patchy_act }
-import ./plain
-
-const plenty = 1 << 28
+import ./helpers { all_acts, can_go_on, easy_act, patchy_act, plenty }
 
 fn played(periods: [Period], actions: [Action]) -> Round {
   var round = Round.new(periods)
@@ -51,7 +48,7 @@ test "help is remembered after a restart, but asking after a win isn't help" {
 
 test "every small act is won either by the hints or by calling it doomed" {
   for periods in all_acts(each(1, 2, 3, 4), 10) {
-    lasts = plain.can_last(periods.map(period => Int(period)), periods.map(period => Int(period)))
+    lasts = can_go_on(Performance.new(periods))
     expect (played(periods, [:call_doomed]).win is not none) == not lasts
 
     var round = Round.new(periods)
@@ -70,8 +67,7 @@ test "after any play, the hints win if anything can" (seeds: [u8; 4], moves: Lis
     :hint => Action.hint
   }))
 
-  times = List.filled_by(4, plate => round.performance.time_left(plate))
-  lasts = not times.has(0) and plain.can_last(periods.map(period => Int(period)), times)
+  lasts = can_go_on(round.performance)
   round.follow_hints()
   expect (round.win is not none) == lasts
 }

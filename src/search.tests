@@ -1,21 +1,12 @@
 import ./act { Period }
 import ./every_state
-import ./helpers { all_acts, fresh, timers_from }
+import ./helpers { all_acts, can_last, fresh, plenty, survives, timers_from }
 import ./plain
 
-const plenty = 1 << 28
-
 fn check_against_plain_search(timers: [Timer]) {
-  periods: List<Int> = timers.map(timer => Int(timer.period))
-  times: List<Int> = timers.map(timer => Int(timer.time_left))
   match run(timers, plenty).outcome {
-    :found(plan) => expect plain.survives(
-      periods,
-      times,
-      plan.opening.map(plate => Int(plate)),
-      plan.routine.map(plate => Int(plate)),
-    )
-    :exhausted => expect not plain.can_last(periods, times)
+    :found(plan) => expect survives(timers, plan)
+    :exhausted => expect not can_last(timers)
     :out_of_memory => panic("a small act needs little memory")
   }
 }
@@ -229,10 +220,5 @@ test "a wide act that's built around a routine isn't doomed" (
   if not layout.fits(timers) { return }
 
   :found(plan) = run(timers, plenty).outcome else panic("it has a routine")
-  expect plain.survives(
-    timers.map(timer => Int(timer.period)),
-    timers.map(timer => Int(timer.time_left)),
-    plan.opening.map(plate => Int(plate)),
-    plan.routine.map(plate => Int(plate)),
-  )
+  expect survives(timers, plan)
 }

@@ -1,7 +1,8 @@
 // What `plates solve` prints and refuses.
 import server/scenarios { CommandResult, run_command }
+import ./act { Period }
 import ./command_line { check_refused, with_tool }
-import ./helpers { out_of_memory }
+import ./helpers { forties, hungry_act, out_of_memory, too_wide, undecided_act }
 
 fn check_solve(arguments: Str, exit_code: u8, lines: [Str]) {
   expect run_command("solve {arguments}")
@@ -27,7 +28,7 @@ test "solve prints each kind of verdict" with scenarios {
     ])
     check_solve("3 4 4 1000000 --memory 1", 3, [
       "Plates: A=3 B=4 C=4 D=1000000 (load 83.3%)",
-      "Undecided. The search reached its memory limit, which --memory raises.",
+      out_of_memory,
       "States searched: 27,985",
     ])
   })
@@ -119,16 +120,18 @@ test "a wide act is undecided if its routine doesn't fit in memory" with scenari
       3,
       [
         "Plates: A=2 B=4 C=8 D=16 E=32 F=64 G=128 H=256 I=512 J=1024 K=2048 L=4096 M=8192 N=16384 O=32768 P=65536 Q=131072 R=131072 (load 100.0%)",
-        "Undecided. The search reached its memory limit, which --memory raises.",
+        out_of_memory,
         "States searched: 0",
       ],
     )
   })
 }
 
+fn spaced(periods: [Period]) -> Text { periods.map(period => "{period}").join(" ") }
+
 test "a wide act is told of the memory limit if a search reached it, and only then" with scenarios {
   with_tool(() => {
-    check_solve("4 4 9 11 14 15 20 65 96 134 145 186 --memory 1", 3, [
+    check_solve("{spaced(hungry_act)} --memory 1", 3, [
       "Plates: A=4 B=4 C=9 D=11 E=14 F=15 G=20 H=65 I=96 J=134 K=145 L=186 (load 93.6%)",
       out_of_memory,
       "States searched: 95,466",
@@ -143,14 +146,14 @@ test "a wide act is told of the memory limit if a search reached it, and only th
       "Doomed. Every way of keeping up A, B, C, D, E, F, G, H, I and J ends in a crash.",
       "States searched: 94,145",
     ])
-    check_solve("2 4 40 40 40 40 40 40 40 40 40 40 --memory 1", 3, [
+    check_solve("{spaced(forties)} --memory 1", 3, [
       "Plates: A=2 B=4 C=40 D=40 E=40 F=40 G=40 H=40 I=40 J=40 K=40 L=40 (load 100.0%)",
-      "Undecided. The plates' times don't fit in one word, and no shortcut settles it.",
+      too_wide,
       "States searched: 35",
     ])
-    check_solve("3 4 8 8 64 64 64 64 64 64 64 64", 3, [
+    check_solve(spaced(undecided_act), 3, [
       "Plates: A=3 B=4 C=8 D=8 E=64 F=64 G=64 H=64 I=64 J=64 K=64 L=64 (load 95.8%)",
-      "Undecided. The plates' times don't fit in one word, and no shortcut settles it.",
+      too_wide,
       "States searched: 910",
     ])
   })
@@ -190,7 +193,7 @@ test "--bar prints a routine in bars, and leaves other answers alone" with scena
     ])
     check_solve("3 4 4 1000000 --memory 1 --bar 4", 3, [
       "Plates: A=3 B=4 C=4 D=1000000 (load 83.3%)",
-      "Undecided. The search reached its memory limit, which --memory raises.",
+      out_of_memory,
       "States searched: 27,985",
     ])
   })

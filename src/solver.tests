@@ -1,26 +1,15 @@
 import ./act { Period }
-import ./helpers { all_acts, easy_act, fresh }
-import ./plain
-
-const plenty = 1 << 28
+import ./helpers { all_acts, can_last, easy_act, forties, fresh, plenty, survives, timers_of }
 
 fn verdict_on(periods: [Period]) -> Verdict { solve(Performance.new(periods), plenty).verdict }
 
-fn ints(plates: [Plate]) -> List<Int> { plates.map(plate => Int(plate)) }
-
 // With little memory it may be undecided, but any other verdict has to be the plain search's.
 fn check_against_plain_search(performance: Performance, max_bytes: Size) {
-  periods = performance.periods.map(period => Int(period))
-  times = List.filled_by(periods.size, plate => performance.time_left(plate))
+  timers = timers_of(performance)
   match solve(performance, max_bytes).verdict {
-    :endless(plan) => expect plain.survives(periods, times, ints(plan.opening), ints(plan.routine))
-    :doomed(:overloaded) => expect not plain.can_last(periods, times)
-    :doomed(:exhausted(plates)) => {
-      expect not plain.can_last(
-        plates.map(plate => periods[plate]),
-        plates.map(plate => times[plate]),
-      )
-    }
+    :endless(plan) => expect survives(timers, plan)
+    :doomed(:overloaded) => expect not can_last(timers)
+    :doomed(:exhausted(plates)) => expect not can_last(plates.map(plate => timers[plate]))
     :undecided(limit) => expect limit is :memory and max_bytes < plenty
   }
 }
@@ -99,7 +88,7 @@ test "capped periods can save an act that's too wide to search" {
 
 test "an act isn't doomed just because it is with its periods capped" {
   // The word only has room for a cap of 31, and the slow plates need 40.
-  expect verdict_on([2, 4] + List.filled(10, 40)) == :undecided(:word_size)
+  expect verdict_on(forties) == :undecided(:word_size)
 
   // The cap is 255, and the slowest plates need 256.
   expect verdict_on([2, 4, 8, 16, 32, 64, 128, 256, 256]) is :endless(_)
@@ -141,6 +130,5 @@ test "up to 16 plates get a routine if their rounded periods leave room" (seeds:
   periods = easy_act(seeds[..each(9, 12, 15)])
   verdict = solve(Performance.new(periods), 1 << 20).verdict
   :endless(plan) = verdict else panic("it has a routine")
-  times = periods.map(period => Int(period))
-  expect plain.survives(times, times, ints(plan.opening), ints(plan.routine))
+  expect survives(fresh(periods), plan)
 }

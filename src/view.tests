@@ -1,7 +1,10 @@
 import ./act { Period }
 import ./book { Edition }
 import ./game { Level }
-import ./helpers { keys_from }
+import ./helpers {
+  forties, forties_lap, hungry_act, keys_from, late_plan_act, out_of_memory, rounded_act, too_wide,
+  undecided_act,
+}
 
 with Desk = backstage.Tray.new()
 
@@ -216,24 +219,19 @@ fn App.reply(edit self, keys: Str) -> Text {
   lines[@game.round().performance.periods.size..lines.size - 1].join("\n")
 }
 
-// Rounding settles this act from its start, but the solver can decide few of its positions.
-const wide_act: List<Period> = [2, 8, 8, 8] + List.filled(8, 64)
-
 test "a slip and an undo don't end the hints" {
-  var app = app_for(wide_act)
+  var app = app_for(rounded_act)
   expect app.reply("?a?b?a?") == "Try C."
   expect app.reply("eu?") == "Try C."
   expect app.reply("u?") == "Try A."
   expect app.reply("u?") == "Try B."
 }
 
-const undecided_act: List<Period> = [3, 4, 8, 8] + List.filled(8, 64)
-const too_wide = "Undecided. The plates' times don't fit in one word, and no shortcut settles it."
 const lost_by_four = "A crash is certain, and has been since beat 4 at the latest."
 
 test "a review knows of the crash that a hint sees, whether or not the hint was asked for" {
   for (periods, keys, on_the_act) in [
-    (wide_act, "aaaa", "The act can last forever, by repeating 64 beats"),
+    (rounded_act, "aaaa", "The act can last forever, by repeating 64 beats"),
     (undecided_act, "aabb", too_wide),
   ] {
     var app = app_for(periods)
@@ -248,10 +246,6 @@ test "a review knows of the crash that a hint sees, whether or not the hint was 
 
 const so_far_so_good = "You haven't gone wrong so far.\nThe act can last forever, by repeating"
 
-// The solver finds no routine for this act, but the lap is one.
-const forties: List<Period> = [2, 4] + List.filled(10, 40)
-const forties_lap = "abacabadabaeabafabagabahabaiabajabakabal"
-
 test "a review knows of a win, and gives its routine if the solver has none" {
   routine = "40 beats: {forties_lap.upper_ascii().char_list().map(letter => "{letter}").join(" ")}"
   var app = app_for(forties)
@@ -260,14 +254,14 @@ test "a review knows of a win, and gives its routine if the solver has none" {
 }
 
 test "a review knows that a hint has just named a plate" {
-  var app = app_for(wide_act)
+  var app = app_for(rounded_act)
   expect app.reply("?a?b?a?") == "Try C."
   expect app.reply("s")
     == "{so_far_so_good} 64 beats, too many to show here. `plates solve` prints a whole routine."
 }
 
 test "a review gives the routine that the hints lead to, where the start is undecided" {
-  var app = app_for([3, 5, 10, 11, 13, 15, 69, 133, 143, 153, 186, 197], 1 << 20)
+  var app = app_for(late_plan_act, 1 << 20)
   expect app.reply("s").starts_with("Undecided.")
 
   said = app.reply(each("as", "a?s"))
@@ -283,10 +277,8 @@ test "a review doesn't send the player to `solve` for a routine that it can't fi
   expect app.reply("{lap}s") == "{so_far_so_good} 96 beats, too many to show here."
 }
 
-const out_of_memory = "Undecided. The search reached its memory limit, which --memory raises."
-
 test "every question in a wide act gives the memory limit as its reason, if a search reached it" {
-  var app = app_for([4, 4, 9, 11, 14, 15, 20, 65, 96, 134, 145, 186], 1 << 20)
+  var app = app_for(hungry_act, 1 << 20)
   expect app.reply(each("?", "x", "s")) == out_of_memory
 }
 
