@@ -2,10 +2,7 @@
 # Makes the largest books with the built program, against the clock and against --memory.
 set -eu
 
-if ! env time -f %M true 2> /dev/null; then
-  echo "it needs GNU time" > "$SKIP_FILE"
-  exit 0
-fi
+. "$(dirname "$0")/measuring.sh"
 
 # Takes a number of seconds, a number of puzzles, and book's arguments. The book is left in `out`,
 # and the peak memory, in KiB, in `peak`.
@@ -20,9 +17,8 @@ check() {
   fi
 }
 
-# The program's own memory, and a huge page for the allocator's rounding.
 check 5 2 3
-fixed=$(($(cat peak) + 2048))
+own=$(cat peak)
 
 check 5 624 7 --answers
 mv out ample
@@ -30,4 +26,5 @@ check 5 624 7 --answers --memory 1
 cmp ample out
 
 check 60 2489 8 --memory 1
-[ "$(cat peak)" -le $((1024 + fixed)) ] || { echo "book 8 --memory 1 took $(cat peak) KiB"; exit 1; }
+[ "$(cat peak)" -le "$(allowed_peak 1 "$own")" ] \
+  || { echo "book 8 --memory 1 took $(cat peak) KiB"; exit 1; }

@@ -3,8 +3,10 @@
 # after another, so this also shows any memory that one of them leaves behind.
 set -eu
 
-if ! env time -f %M true 2> /dev/null || ! script -qefc true /dev/null < /dev/null 2> /dev/null; then
-  echo "it needs GNU time and util-linux's script" > "$SKIP_FILE"
+. "$(dirname "$0")/measuring.sh"
+
+if ! script -qefc true /dev/null < /dev/null 2> /dev/null; then
+  echo "it needs util-linux's script" > "$SKIP_FILE"
   exit 0
 fi
 
@@ -42,9 +44,7 @@ peak_of() {
   cat peak
 }
 
-# The game's own memory, and a huge page for the allocator's rounding.
 own=$(peak_of 'a?s' 2 4 4)
-fixed=$((own + 2048))
 failures=0
 
 # Takes a limit in MiB, keys and the periods.
@@ -52,7 +52,7 @@ check() {
   limit=$1 keys=$2
   shift 2
   peak=$(peak_of "$keys" "$@" --memory "$limit")
-  if [ "$peak" -gt $((limit * 1024 + fixed)) ]; then
+  if [ "$peak" -gt "$(allowed_peak "$limit" "$own")" ]; then
     echo "play $* --memory $limit took $peak KiB with the keys $keys"
     failures=$((failures + 1))
   fi

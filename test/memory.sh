@@ -2,10 +2,7 @@
 # Measures the built program's peak memory against --memory, with each thing that can fill it.
 set -eu
 
-if ! env time -f %M true 2> /dev/null; then
-  echo "it needs GNU time" > "$SKIP_FILE"
-  exit 0
-fi
+. "$(dirname "$0")/measuring.sh"
 
 # Runs solve, and prints its peak in KiB. The verdict is left in `out`.
 peak_of() {
@@ -13,15 +10,14 @@ peak_of() {
   tail -n 1 peak
 }
 
-# The program's own memory, and a huge page for the allocator's rounding.
-fixed=$(($(peak_of 2 4 4) + 2048))
+own=$(peak_of 2 4 4)
 
 # Takes a limit in MiB, the start of a verdict, and the periods.
 check() {
   limit=$1 verdict=$2
   shift 2
   peak=$(peak_of "$@" --memory "$limit")
-  if ! grep -q "^$verdict" out || [ "$peak" -gt $((limit * 1024 + fixed)) ]; then
+  if ! grep -q "^$verdict" out || [ "$peak" -gt "$(allowed_peak "$limit" "$own")" ]; then
     echo "solve $* --memory $limit: expected $verdict within the limit, but took $peak KiB for:"
     cut -c 1-100 out
     exit 1
