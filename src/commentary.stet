@@ -3,6 +3,7 @@ import ./act { Plate, plate_name }
 import ./performance { Performance }
 import ./review { Attempt, Review }
 import ./round { Remark, Round, Win }
+import ./undecided
 import ./wording
 
 // A longer routine wouldn't fit under the chart.
@@ -49,7 +50,7 @@ fn on_remark(remark: Remark) -> Text {
     :hint(plate) => "Try {plate_name(plate)}."
     :no_way_on => "From here a crash is certain. Press s to see why."
     :wrong_call => "Not so: this act can last forever. Keep looking!"
-    :undecided(limit) => "Undecided. {wording.limit(limit)}"
+    :undecided(limit) => undecided.sentence(limit)
     :reviewed(review) => on_review(review)
     :stopped => "Stopped."
     :finished_book => "You've finished the book!"
@@ -60,7 +61,7 @@ fn on_review(review: Review) -> Text {
   verdict = match review.verdict {
     :endless(plan) => "The act can last forever, by repeating {routine(plan.routine, can_be_printed: not review.is_from_play)}"
     :doomed(cause) => "The act was doomed from the start. {wording.cause(cause)}"
-    :undecided(limit) => "Undecided. {wording.limit(limit)}"
+    :undecided(limit) => undecided.sentence(limit)
   }
 
   if review.attempt is some(attempt) { "{on_attempt(attempt)}\n{verdict}" } else { verdict }

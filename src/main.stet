@@ -16,6 +16,7 @@ import ./foyer { Hatch, Order, Refusal, Shelf, Visit }
 import ./game { Game, Level, LevelNumber }
 import ./performance { Performance }
 import ./solver
+import ./undecided
 import ./view { App }
 import ./wording
 
@@ -174,7 +175,7 @@ fn report(refusal: Refusal) -> u8 {
     :past_the_end(levels) =>
       cli.report(cli.invalid("plates", "--level has to be from 1 to {levels}"))
     :undecided => {
-      Console.print("Undecided. {wording.limit(:memory)}")
+      Console.print(undecided.sentence(:memory))
       3
     }
   }

@@ -6,6 +6,7 @@ import ./fate { Spin, is_doomed }
 import ./performance { Performance, plan_leads_to_a_win, win_is_not_doomed }
 import ./search { Plan }
 import ./solver { Verdict }
+import ./undecided { Limit }
 
 // The touch after which a crash was certain, and one that would have kept the act alive.
 pub data Slip { beat: Int, touched: Plate, better: Plate }
@@ -107,20 +108,20 @@ pub fn of(performance: Performance, max_bytes: Size, way_on: List<Plate>? = none
   attempt: Attempt? = match verdict {
     :endless(plan) => find_slip(performance, saving_touch(performance.after(0), plan), max_bytes)
     :doomed(_) => none
-    :undecided(_) => return of_undecided_act(performance, verdict, max_bytes)
+    :undecided(limit) => return of_undecided_act(performance, limit, max_bytes)
   }
 
   Review { verdict, attempt }
 }
 
 // The touches may have led to a position that's easier to decide than the act's start.
-fn of_undecided_act(performance: Performance, take verdict: Verdict, max_bytes: Size) -> Review {
-  proved require verdict is :undecided(_)
+fn of_undecided_act(performance: Performance, limit: Limit, max_bytes: Size) -> Review {
   claim result.is_right(performance)
   claim if performance.touches.size > 0 and is_plainly_lost(performance, max_bytes) {
     result.knows_of_a_crash()
   }
 
+  verdict = Verdict.undecided(limit)
   if performance.touches.is_empty() { return Review { verdict, attempt: none } }
   if first_crowded_beat(performance) is some(beat) {
     return Review { verdict, attempt: :lost_by(beat) }
@@ -132,8 +133,7 @@ fn of_undecided_act(performance: Performance, take verdict: Verdict, max_bytes: 
       proof plan_leads_to_a_win(performance, plan.opening, plan.routine)
       from_play(performance, plan.opening + plan.routine)
     }
-    :undecided(:word_size) => Review { verdict, attempt: none }
-    :undecided(:memory) => Review { verdict: :undecided(:memory), attempt: none }
+    :undecided(own) => Review { verdict: :undecided(undecided.reason([limit, own])), attempt: none }
   }
 }
 

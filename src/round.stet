@@ -7,7 +7,8 @@ import ./fate { is_doomed }
 import ./leads { Leads }
 import ./performance { Performance, first_touch_is_taken, plan_leads_to_a_win }
 import ./review { Review }
-import ./solver { Cause, Limit }
+import ./solver { Cause }
+import ./undecided { Limit }
 
 pub type Action = touch(Plate) | undo | restart | hint | call_doomed | ask
 

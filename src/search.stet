@@ -32,9 +32,9 @@ pub type Outcome = found(Plan) | exhausted | out_of_memory
 
 pub data Search { outcome: Outcome, states: Size }
 
-// What's known of an act, with no plan. `endless` only saves a search for doom, and never becomes a
-// verdict.
-pub type Prospect = endless | doomed | open
+// How a search ended, with no plan. `endless` only saves another search for doom, and never becomes
+// a verdict.
+pub type Finding = endless | doomed | out_of_memory
 
 // The path's state at `repeated` comes back `beats` later.
 type Cycle { path: Steps, repeated: Size, beats: Size, spare_bytes: Int }
@@ -132,7 +132,7 @@ pub fn run(timers: [Timer], max_bytes: Size) -> Search {
 
 // The same search as `run`, for a caller that has no use for a plan. One can have millions of
 // beats, and the allocator keeps their memory while the next search fills the limit.
-pub fn prospect(timers: [Timer], max_bytes: Size) -> (Prospect, Size) {
+pub fn probe(timers: [Timer], max_bytes: Size) -> (Finding, Size) {
   proved require timers.size > 0 and fate.is_position(layout.spins(timers))
   claim if result.0 is :doomed { fate.is_doomed(layout.spins(timers)) }
 
@@ -140,7 +140,7 @@ pub fn prospect(timers: [Timer], max_bytes: Size) -> (Prospect, Size) {
   match ending {
     :cycle(_) => (:endless, states)
     :exhausted => (:doomed, states)
-    :out_of_memory => (:open, states)
+    :out_of_memory => (:out_of_memory, states)
   }
 }
 

@@ -32,14 +32,14 @@ test "with too little memory it gives up, and doesn't guess" {
   timers = fresh([2, 3, 500])
   expect run(timers, plenty).outcome is :exhausted
   expect run(timers, 4096).outcome is :out_of_memory
-  expect prospect(timers, 4096).0 is :open
+  expect probe(timers, 4096).0 is :out_of_memory
 }
 
 test "a search for no plan ends as one for a plan does" (seeds: [(u8, u8); 5]) {
   timers = timers_from(seeds, 12)
   searched = run(timers, plenty)
-  expected: Prospect = if searched.outcome is :found(_) { :endless } else { :doomed }
-  expect prospect(timers, plenty) == (expected, searched.states)
+  expected: Finding = if searched.outcome is :found(_) { :endless } else { :doomed }
+  expect probe(timers, plenty) == (expected, searched.states)
 }
 
 test "forgetting its bounds to make room doesn't change the plan" {
@@ -73,7 +73,7 @@ fn fewest_bytes(is_enough: fn(Size) -> Bool) -> Size {
 
 test "a plan needs room beside the path that it's written out from" {
   timers = fresh([3, 3, 3])
-  for_cycle = fewest_bytes(limit => prospect(timers, limit).0 is :endless)
+  for_cycle = fewest_bytes(limit => probe(timers, limit).0 is :endless)
   expect run(timers, for_cycle).outcome is :out_of_memory
   expect fewest_bytes(limit => run(timers, limit).outcome is :found(_)) >= for_cycle + 3 * 24
 }

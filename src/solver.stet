@@ -4,8 +4,9 @@ import ./doubling
 import ./fate { Spin, are_doomed_alone, is_doomed }
 import ./layout { Timer, spins }
 import ./performance { Performance }
-import ./search { Plan, Prospect }
+import ./search { Finding, Plan }
 import ./shortening
+import ./undecided { Limit }
 
 // Long periods are first tried at 8 bits, or at as many as fit. Few acts need a plate to wait
 // longer.
@@ -21,9 +22,6 @@ pub type Cause =
   | overloaded
   // These plates would crash even with no others.
   | exhausted(List<Plate>)
-
-// It's `memory` if any search stopped at the limit, since more might then settle the act.
-pub type Limit = memory | word_size
 
 // `states` is how many the searches entered, in all.
 pub data Answer { verdict: Verdict, states: Int }
@@ -103,7 +101,13 @@ fn reaches_routine(timers: [Timer], plan: Plan) -> Bool {
   true
 }
 
-type Solver { max_bytes: Size, states: Int = 0, limit: Limit = :word_size }
+// Keeps count of the states that one answer's searches enter, and of the limits that they reach.
+type Solver { max_bytes: Size, states: Int = 0, reached: List<Limit> = [] }
+
+fn Solver.count_search(edit self, states: Size, is_out_of_memory: Bool) {
+  @states += states
+  if is_out_of_memory { @reached.push(:memory) }
+}
 
 fn Solver.decide(edit self, timers: [Timer]) -> Verdict {
   claim is_right(result, spins(timers))
@@ -114,8 +118,13 @@ fn Solver.decide(edit self, timers: [Timer]) -> Verdict {
 
   if @search_shorter_periods(timers) is some(plan) { return :endless(plan) }
 
+  searched: Verdict = if layout.fits(timers) {
+    @search(timers)
+  } else {
+    :undecided(undecided.reason(@reached + [:word_size]))
+  }
+
   // Rounding comes last, so that an act that the search decides keeps the search's routine.
-  searched: Verdict = if layout.fits(timers) { @search(timers) } else { :undecided(@limit) }
   if searched is :undecided(_) and by_rounding(timers, @max_bytes) is some(verdict) {
     return verdict
   }
@@ -164,13 +173,13 @@ fn Solver.search_fewer_plates(edit self, timers: [Timer]) -> List<Plate>? {
     match @prospect(sorted[..count]) {
       :doomed => return blame(timers, plates[..count])
       :endless => if is_at_start { continue }
-      :open => {}
+      :needs_search => {}
     }
 
     if count == plates.size { break }
     match @search_for_doom(sorted[..count]) {
       :doomed => return blame(timers, plates[..count])
-      :open => break
+      :out_of_memory => break
       :endless => {}
     }
   }
@@ -178,11 +187,13 @@ fn Solver.search_fewer_plates(edit self, timers: [Timer]) -> List<Plate>? {
   none
 }
 
-// What's known of an act from its start, without searching it. The timers have to be in
+type Prospect = endless | doomed | needs_search
+
+// What's known of an act from its start, without searching the act itself. The timers have to be in
 // `by_period`'s order, and to fit in a word.
 fn Solver.prospect(edit self, timers: [Timer]) -> Prospect {
   claim if result is :doomed { is_doomed(spins(timers)) }
-  claim if result is :open { timers.size > 0 }
+  claim if result is :needs_search { timers.size > 0 }
 
   if is_light(timers) { return :endless }
   if timers[0].period == 1 {
@@ -195,11 +206,17 @@ fn Solver.prospect(edit self, timers: [Timer]) -> Prospect {
   if is_overloaded(others) { return :doomed }
 
   var theirs = @prospect(others)
-  if theirs is :open { theirs = @search_for_doom(others) }
+  if theirs is :needs_search {
+    theirs = match @search_for_doom(others) {
+      :endless => :endless
+      :doomed => :doomed
+      :out_of_memory => return :needs_search
+    }
+  }
 
   // A plate of period 2 fits between the touches of any routine for the others. A slower one may
   // not.
-  if theirs is :doomed or timers[0].period == 2 { theirs } else { :open }
+  if theirs is :doomed or timers[0].period == 2 { theirs } else { :needs_search }
 }
 
 // Strike the first plate's touches out of a routine, and what's left is a routine for this smaller
@@ -302,13 +319,12 @@ fn blame(timers: [Timer], plates: [Plate]) -> List<Plate> {
 }
 
 // The timers have to be in `by_period`'s order.
-fn Solver.search_for_doom(edit self, timers: [Timer]) -> Prospect {
+fn Solver.search_for_doom(edit self, timers: [Timer]) -> Finding {
   proved require timers.size > 0 and fate.is_position(spins(timers))
   claim if result is :doomed { is_doomed(spins(timers)) }
 
-  (found, states) = search.prospect(timers, @max_bytes)
-  @states += states
-  if found is :open { @limit = :memory }
+  (found, states) = search.probe(timers, @max_bytes)
+  @count_search(states, found is :out_of_memory)
   found
 }
 
@@ -319,7 +335,7 @@ fn Solver.search(edit self, timers: [Timer]) -> Verdict {
   plates = by_period(timers)
   chosen = plates.map(plate => timers[plate])
   searched = search.run(chosen, @max_bytes)
-  @states += searched.states
+  @count_search(searched.states, searched.outcome is :out_of_memory)
   match searched.outcome {
     :found(plan) => {
       opening = plan.opening.map(position => plates[position])
@@ -336,9 +352,6 @@ fn Solver.search(edit self, timers: [Timer]) -> Verdict {
       :endless(Plan { opening, routine })
     }
     :exhausted => :doomed(:exhausted(blame(timers, plates)))
-    :out_of_memory => {
-      @limit = :memory
-      :undecided(:memory)
-    }
+    :out_of_memory => :undecided(:memory)
   }
 }

@@ -2,7 +2,8 @@
 import ./act { Period, Plate, plate_name }
 import ./bars { Bar }
 import ./book { Puzzle }
-import ./solver { Answer, Cause, Limit }
+import ./solver { Answer, Cause }
+import ./undecided
 
 // A routine can have millions of beats, and a list of their names would pass the memory limit.
 pub fn names(plates: [Plate]) -> Text {
@@ -52,13 +53,6 @@ pub fn cause(why: Cause) -> Text {
   }
 }
 
-pub fn limit(reached: Limit) -> Text {
-  match reached {
-    :memory => "The search reached its memory limit, which --memory raises."
-    :word_size => "The plates' times don't fit in one word, and no shortcut settles it."
-  }
-}
-
 // Passes on what `plates solve` prints, a piece at a time.
 pub fn write_report(periods: [Period], answer: Answer, bar: Bar?, write: fn(Str)) {
   proved require if answer.verdict is :endless(plan) { act.lasts_forever(periods, plan.routine) }
@@ -74,7 +68,7 @@ pub fn write_report(periods: [Period], answer: Answer, bar: Bar?, write: fn(Str)
       }
     }
     :doomed(why) => write("Doomed. {cause(why)}")
-    :undecided(reached) => write("Undecided. {limit(reached)}")
+    :undecided(limit) => write(undecided.sentence(limit))
   }
 
   write("\nStates searched: {answer.states.with_commas()}\n")
