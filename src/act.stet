@@ -7,6 +7,13 @@ pub type Period = Int where it >= 1
 // A plate's position in the row.
 pub type Plate = Size
 
+// The plates of a row of this size, in order.
+pub fn all_plates(count: Size) -> List<Plate> {
+  claim result.size == count and every i in 0..result.size { result[i] == i }
+
+  List.filled_by(count, plate => plate)
+}
+
 // Plates are named as a spreadsheet's columns are: A to Z, and then AA.
 pub fn plate_name(plate: Plate) -> Text {
   letter = "{Char(u8(plate % 26) + 'A')}"

@@ -1,5 +1,5 @@
 // What the game says to the player about the round.
-import ./act { Plate, plate_name }
+import ./act { Plate, all_plates, plate_name }
 import ./performance { Performance }
 import ./review { Attempt, Review }
 import ./round { Remark, Round, Win }
@@ -34,8 +34,7 @@ fn on_position(performance: Performance) -> Text {
 }
 
 fn with_time_left(performance: Performance, beats: Int) -> List<Plate> {
-  plates: List<Plate> = List.filled_by(performance.periods.size, plate => plate)
-  plates.filter(plate => performance.time_left(plate) == beats)
+  all_plates(performance.periods.size).filter(plate => performance.time_left(plate) == beats)
 }
 
 fn on_win(win: Win) -> Text {

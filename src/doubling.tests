@@ -1,9 +1,8 @@
-import ./act { Period }
+import ./act { Period, all_plates }
 import ./helpers { all_acts, fresh }
 
 fn routine_for(timers: [Timer]) -> List<Plate>? {
-  row: List<Plate> = List.filled_by(timers.size, plate => plate)
-  plates = row.sorted_by(plate => timers[plate].period)
+  plates = all_plates(timers.size).sorted_by(plate => timers[plate].period)
   routine(timers, plates, try lap_length(timers, plates))
 }
 

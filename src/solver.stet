@@ -1,5 +1,5 @@
 // Decides whether a performance can go on forever, by shortcuts or else by the search.
-import ./act { Period, Plate }
+import ./act { Period, Plate, all_plates }
 import ./doubling
 import ./fate { Spin, are_doomed_alone, is_doomed }
 import ./layout { Timer, spins }
@@ -81,7 +81,8 @@ fn shorten(periods: [Period], timers: [Timer], edit plan: Plan) {
   if reaches_routine(timers, direct) { plan = direct }
 }
 
-// After its first lap, an endless routine no longer depends on what came before it.
+// Whether the plan's opening and the first lap of its routine drop no plate. That's all that needs
+// checking, since an endless routine's later laps don't depend on what came before the first.
 fn reaches_routine(timers: [Timer], plan: Plan) -> Bool {
   claim if result { fate.stays_up(spins(timers), plan.opening + plan.routine) }
 
@@ -149,7 +150,7 @@ fn by_rounding(timers: [Timer], max_bytes: Size) -> Verdict? {
 fn along_the_row(timers: [Timer]) -> Plan? {
   claim if result is some(plan) { plan.suits(spins(timers)) } else { timers.size > 0 }
 
-  routine = all_plates(timers).sorted_by(plate => timers[plate].time_left)
+  routine = all_plates(timers.size).sorted_by(plate => timers[plate].time_left)
   for beat, plate in routine {
     if timers[plate].period < timers.size or timers[plate].time_left <= beat { return none }
   }
@@ -251,7 +252,7 @@ fn Solver.search_shorter_periods(edit self, timers: [Timer]) -> Plan? {
     proof fate.more_time_keeps_plan(
       spins(capped),
       spins(timers),
-      all_plates(timers),
+      all_plates(timers.size),
       plan.opening,
       plan.routine,
     )
@@ -288,17 +289,12 @@ fn is_light(timers: [Timer]) -> Bool {
   timers.sum(timer => full_load / timer.period + 1) <= full_load / 6 * 5
 }
 
-fn all_plates(timers: [Timer]) -> List<Plate> {
-  claim result.size == timers.size and every i in 0..result.size { result[i] == i }
-
-  List.filled_by(timers.size, plate => plate)
-}
-
 // Returns the plates in the order that the search needs.
 fn by_period(timers: [Timer]) -> List<Plate> {
   claim doubling.is_fastest_first(timers, result) and is_searchable(timers, result)
 
-  plates = all_plates(timers).sorted_by(plate => (timers[plate].period, timers[plate].time_left))
+  plates =
+    all_plates(timers.size).sorted_by(plate => (timers[plate].period, timers[plate].time_left))
   plates
 }
 

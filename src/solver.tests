@@ -56,7 +56,7 @@ fn check_against_search_alone(periods: [Period]) {
 
   for count in 2..=timers.size {
     if search.run(timers[..count], plenty).outcome is :exhausted {
-      expect verdict_on(periods) == :doomed(:exhausted(all_plates(timers[..count])))
+      expect verdict_on(periods) == :doomed(:exhausted(all_plates(count)))
       return
     }
   }

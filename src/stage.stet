@@ -1,6 +1,6 @@
 // Draws a performance in two ways: as plates on poles, and as a chart of touches and deadlines.
 import extra/tui { Run, Style }
-import ./act { Plate, plate_name }
+import ./act { Plate, all_plates, plate_name }
 import ./performance { Performance }
 
 pub type Row = List<Run>
@@ -116,7 +116,7 @@ pub fn chart(
 
 // The plates with the least time left, in the order of the row. A tie goes to the earlier letter.
 fn most_urgent(performance: Performance, count: Size) -> List<Plate> {
-  row: List<Plate> = List.filled_by(performance.periods.size, plate => plate)
+  row = all_plates(performance.periods.size)
   row.sorted_by(plate => performance.time_left(plate)).first_items(count).sorted()
 }
 
