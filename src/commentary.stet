@@ -57,13 +57,15 @@ fn on_remark(remark: Remark) -> Text {
 }
 
 fn on_review(review: Review) -> Text {
-  verdict = match review.verdict {
-    :endless(plan) => "The act can last forever, by repeating {routine(plan.routine, can_be_printed: not review.is_from_play)}"
+  match review {
+    :endless(plan, source, attempt) => {
+      repeated = routine(plan.routine, can_be_printed: source is :solver)
+      "{on_attempt(attempt)}\nThe act can last forever, by repeating {repeated}"
+    }
     :doomed(cause) => "The act was doomed from the start. {wording.cause(cause)}"
+    :undecided_but_lost(limit, beat) => "{on_attempt(:lost_by(beat))}\n{undecided.sentence(limit)}"
     :undecided(limit) => undecided.sentence(limit)
   }
-
-  if review.attempt is some(attempt) { "{on_attempt(attempt)}\n{verdict}" } else { verdict }
 }
 
 fn on_attempt(attempt: Attempt) -> Text {

@@ -1,14 +1,18 @@
 import ./helpers { can_go_on, performed, plenty }
 
+// Returns none unless the review finds the act endless.
+fn attempt_in(performance: Performance, max_bytes: Size) -> Attempt? {
+  if of(performance, max_bytes) is :endless(_, _, attempt) { attempt } else { none }
+}
+
 test "it names the touch that made the crash certain, which may be long before it" {
   review = of(performed([2, 4, 4], [0, 0, 1, 0]), plenty)
-  expect review.verdict is :endless(_)
-  expect review.attempt is some(:slipped(Slip { beat: 2, touched: 0, .. }))
+  expect review is :endless(_, _, :slipped(Slip { beat: 2, touched: 0, .. }))
 }
 
 test "no touch is blamed in an act that was doomed from the start" {
   review = of(performed([2, 3, 12], [0, 1, 2, 0, 1]), plenty)
-  expect review.verdict is :doomed(_) and review.attempt is none
+  expect review is :doomed(_)
 }
 
 test "no touch is blamed if the solver can't decide" {
@@ -18,10 +22,10 @@ test "no touch is blamed if the solver can't decide" {
 
 test "the plain search agrees with a review" (seeds: [u8; 4], touches: List<u8>) {
   performance = performed(seeds.map(seed => 2 + seed % 11), touches.map(touch => Int(touch % 4)))
-  match of(performance, plenty).attempt {
-    none => expect not can_go_on(performance.after(0))
-    some(:still_alive) => expect can_go_on(performance)
-    some(:slipped(slip)) => {
+  match of(performance, plenty) {
+    :doomed(_) => expect not can_go_on(performance.after(0))
+    :endless(_, _, :still_alive) => expect can_go_on(performance)
+    :endless(_, _, :slipped(slip)) => {
       expect performance.touches[slip.beat - 1] == slip.touched
       expect not can_go_on(performance.after(slip.beat))
 
@@ -29,7 +33,7 @@ test "the plain search agrees with a review" (seeds: [u8; 4], touches: List<u8>)
       mended.touch(slip.better)
       expect can_go_on(mended)
     }
-    some(:lost_by(_) | :unknown) => panic("a small act needs little memory")
+    else => panic("a small act needs little memory")
   }
 }
 
@@ -43,7 +47,7 @@ fn is_crowded(performance: Performance) -> Bool {
 test "a review blames the touch that crowded a wide act" (seeds: [u8; 16], touches: [u8; 40]) {
   periods = seeds.map(seed => act.Period(16 + seed % 12))
   performance = performed(periods, touches[..each(10, 20, 40)].map(touch => Int(touch % 16)))
-  attempt = of(performance, 1 << 20).attempt
+  attempt = attempt_in(performance, 1 << 20)
   if not is_crowded(performance) {
     expect attempt == :still_alive
     return
@@ -58,5 +62,5 @@ test "an undecided position on the way doesn't hide the touch that crowded the p
   // The routine from rounding begins A B, which is too late for B after three beats.
   performance = performed([3, 4] + List.filled(14, 100), [0, 2, 0, 1, 3, 4])
   expect solver.solve(performance.after(3), 1 << 20).verdict is :undecided(_)
-  expect of(performance, 1 << 20).attempt == :slipped(Slip { beat: 6, touched: 4, better: 0 })
+  expect attempt_in(performance, 1 << 20) == :slipped(Slip { beat: 6, touched: 4, better: 0 })
 }

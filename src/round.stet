@@ -69,8 +69,7 @@ pub fn Round.apply(edit self, action: Action, max_bytes: Size) {
     :call_doomed => @call_doomed(max_bytes)
     :ask => {
       answer = review.of(@performance, max_bytes, @known_way_on())
-      is_undecided = answer.verdict is :undecided(_) and answer.attempt is none
-      if @win is none and not is_undecided { @was_helped = true }
+      if @win is none and answer is not :undecided(_) { @was_helped = true }
       @remark = :reviewed(answer)
     }
   }

@@ -85,7 +85,7 @@ test "a call, a review and a hint all know that an easy wide act is endless" (
   expect round.remark == :wrong_call
 
   round.apply(:ask, 1 << 20)
-  expect round.remark is some(:reviewed(review)) and review.attempt == :still_alive
+  expect round.remark is some(:reviewed(:endless(_, _, :still_alive)))
 
   round.apply(:hint, 1 << 20)
   expect round.remark is some(:hint(_))
@@ -145,8 +145,7 @@ fn Round.reviewed_routine(self, max_bytes: Size) -> List<Plate>? {
   var asker = copy self
   asker.apply(:ask, max_bytes)
   some(:reviewed(review)) = asker.remark else panic("it was asked for")
-  :endless(plan) = review.verdict else return none
-  if review.attempt == :still_alive { plan.routine } else { none }
+  if review is :endless(plan, _, :still_alive) { plan.routine } else { none }
 }
 
 test "after a hint or a win, a review gives the solver's routine, or else the one that wins" (
@@ -180,7 +179,7 @@ fn Round.reason_for(self, question: Action, max_bytes: Size) -> Limit? {
   asker.apply(question, max_bytes)
   match asker.remark {
     some(:undecided(limit)) => limit
-    some(:reviewed(Review { verdict: :undecided(limit), attempt: none, .. })) => limit
+    some(:reviewed(:undecided(limit))) => limit
     else => none
   }
 }

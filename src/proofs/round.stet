@@ -128,7 +128,7 @@ spec fn is_review_given(before: Round, max_bytes: Size, after: Round) -> Bool {
 spec fn is_helped_now(round: Round) -> Bool {
   round.win is none and match round.remark {
     some(:hint(_) | :no_way_on | :wrong_call) => true
-    some(:reviewed(review)) => review.verdict is not :undecided(_) or review.attempt is not none
+    some(:reviewed(review)) => review is not :undecided(_)
     some(:undecided(_) | :stopped | :finished_book) | none => false
   }
 }
