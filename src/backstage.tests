@@ -15,7 +15,7 @@ test "only the latest question is answered, however the tasks take turns" {
   simulate(
     () => tasks.cancel_when(
       () => {
-        for action in [Action.hint, Action.ask] {
+        for action in [Action.hint, Action.review] {
           Desk.ask(first_level(), action)
           _ = tasks.sleep(0s)
           Desk.withdraw()

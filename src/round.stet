@@ -10,7 +10,7 @@ import ./review { Review }
 import ./solver { Cause }
 import ./undecided { Limit }
 
-pub type Action = touch(Plate) | undo | restart | hint | call_doomed | ask
+pub type Action = touch(Plate) | undo | restart | hint | call_doomed | review
 
 pub type Win = routine(List<Plate>) | called_doomed(Cause)
 
@@ -23,6 +23,14 @@ pub type Remark =
   | reviewed(Review)
   | stopped
   | finished_book
+
+// Whether it tells the player anything about the act or their position.
+fn Remark.is_help(self) -> Bool {
+  match self {
+    :undecided(_) | :reviewed(:undecided(_)) | :stopped | :finished_book => false
+    :hint(_) | :no_way_on | :wrong_call | :reviewed(_) => true
+  }
+}
 
 pub type Round {
   pub readonly performance: Performance,
@@ -58,7 +66,7 @@ pub fn Round.apply(edit self, action: Action, max_bytes: Size) {
   claim are_hints_kept(old self, self)
   claim @was_helped == (old @was_helped or is_helped_now(self))
   claim if @remark is some(:no_way_on) { solver.sees_doom(@performance, max_bytes) }
-  claim if action is :ask { is_review_given(old self, max_bytes, self) }
+  claim if action is :review { is_review_given(old self, max_bytes, self) }
 
   @remark = none
   match action {
@@ -67,12 +75,10 @@ pub fn Round.apply(edit self, action: Action, max_bytes: Size) {
     :restart => @go_back_to(0)
     :hint => @hint(max_bytes)
     :call_doomed => @call_doomed(max_bytes)
-    :ask => {
-      answer = review.of(@performance, max_bytes, @known_way_on())
-      if @win is none and answer is not :undecided(_) { @was_helped = true }
-      @remark = :reviewed(answer)
-    }
+    :review => @review(max_bytes)
   }
+
+  if @win is none and @remark is some(remark) and remark.is_help() { @was_helped = true }
 }
 
 // Notes that the player stopped the solver before it answered.
@@ -126,7 +132,7 @@ fn Round.hint(edit self, max_bytes: Size) {
         proof plan_leads_to_a_win(@performance, plan.opening, plan.routine)
         @hinted = plan.opening + plan.routine
       }
-      :doomed(_) => (@remark, @was_helped) = (:no_way_on, true)
+      :doomed(_) => @remark = :no_way_on
       :undecided(limit) => {
         @hinted = @leads.recall(@performance)
         if @hinted.is_empty() { @remark = :undecided(limit) }
@@ -135,19 +141,8 @@ fn Round.hint(edit self, max_bytes: Size) {
   }
 
   plate = @hinted.first() else return
-  (@remark, @was_helped) = (:hint(plate), true)
+  @remark = :hint(plate)
   @leads.note(@performance, @hinted)
-}
-
-// Returns touches that win from here, if a win or a hint has shown any. A win needs no more.
-fn Round.known_way_on(self) -> List<Plate>? {
-  claim if result is some(touches) { @performance.is_won_by(touches) }
-  claim if @win is some(:routine(_)) or not @hinted.is_empty() { result is not none }
-
-  if @win is some(:routine(_)) { return [] }
-
-  touches = if @hinted.is_empty() { @leads.recall(@performance) } else { @hinted }
-  if touches.is_empty() { none } else { touches }
 }
 
 // The call is about the act, and not about the position that the player has got it into.
@@ -161,8 +156,26 @@ fn Round.call_doomed(edit self, max_bytes: Size) {
     :doomed(cause) => @win = :called_doomed(cause)
     :endless(plan) => {
       proof fate.doomed_has_no_routine(@performance.periods, plan.routine)
-      (@remark, @was_helped) = (:wrong_call, true)
+      @remark = :wrong_call
     }
     :undecided(limit) => @remark = :undecided(limit)
   }
+}
+
+fn Round.review(edit self, max_bytes: Size) {
+  claim is_review_given(old self, max_bytes, self)
+  claim @performance == old @performance and @leads == old @leads
+
+  @remark = :reviewed(review.of(@performance, max_bytes, @known_way_on()))
+}
+
+// Returns touches that win from here, if a win or a hint has shown any. A win needs no more.
+fn Round.known_way_on(self) -> List<Plate>? {
+  claim if result is some(touches) { @performance.is_won_by(touches) }
+  claim if @win is some(:routine(_)) or not @hinted.is_empty() { result is not none }
+
+  if @win is some(:routine(_)) { return [] }
+
+  touches = if @hinted.is_empty() { @leads.recall(@performance) } else { @hinted }
+  if touches.is_empty() { none } else { touches }
 }

@@ -42,8 +42,8 @@ test "a call that the solver can't decide doesn't win" {
 
 test "help is remembered after a restart, but asking after a win isn't help" {
   expect played([2, 2], [:hint, :restart]).was_helped
-  expect played([2, 2], [:ask, :restart]).was_helped
-  expect not played([2, 2], touching([0, 1]) + [:ask]).was_helped
+  expect played([2, 2], [:review, :restart]).was_helped
+  expect not played([2, 2], touching([0, 1]) + [:review]).was_helped
 }
 
 test "every small act is won either by the hints or by calling it doomed" {
@@ -84,7 +84,7 @@ test "a call, a review and a hint all know that an easy wide act is endless" (
   round.apply(:call_doomed, 1 << 20)
   expect round.remark == :wrong_call
 
-  round.apply(:ask, 1 << 20)
+  round.apply(:review, 1 << 20)
   expect round.remark is some(:reviewed(:endless(_, _, :still_alive)))
 
   round.apply(:hint, 1 << 20)
@@ -143,7 +143,7 @@ test "a review knows of every crash that a hint would see" (seeds: [u8; 6], choi
 
 fn Round.reviewed_routine(self, max_bytes: Size) -> List<Plate>? {
   var asker = copy self
-  asker.apply(:ask, max_bytes)
+  asker.apply(:review, max_bytes)
   some(:reviewed(review)) = asker.remark else panic("it was asked for")
   if review is :endless(plan, _, :still_alive) { plan.routine } else { none }
 }
@@ -192,14 +192,14 @@ test "the word's size is only blamed where more memory wouldn't change the answe
   touches = choices[..each(0, 1, 3)].map(choice => Plate(choice % 4))
   round = played(quick + List.filled(9, 60), touching(touches))
   max_bytes = each(0, 2500, 4000)
-  for question in [Action.hint, Action.call_doomed, Action.ask] {
+  for question in [Action.hint, Action.call_doomed, Action.review] {
     if round.reason_for(question, max_bytes) == :word_size {
       expect round.reason_for(question, 1 << 20) == :word_size
     }
   }
 
   // A review makes the searches of both the others.
-  if round.reason_for(:ask, max_bytes) == :word_size {
+  if round.reason_for(:review, max_bytes) == :word_size {
     expect round.reason_for(:hint, max_bytes) == :word_size
     expect round.reason_for(:call_doomed, max_bytes) == :word_size
   }

@@ -72,7 +72,7 @@ fn App.type_letter(edit self, typed: Char) {
     'r' => @game.apply(:restart)
     '?' => @ask(:hint)
     'x' => @ask(:call_doomed)
-    's' => @ask(:ask)
+    's' => @ask(:review)
     else => {}
   }
 }

@@ -49,7 +49,7 @@ pub fn review_sees_the_crash(take round: Round, has_asked: Bool, max_bytes: Size
   if asker.remark is not some(:no_way_on) { return true }
 
   if has_asked { round = asker }
-  round.apply(:ask, max_bytes)
+  round.apply(:review, max_bytes)
   round.remark is some(:reviewed(review)) and review.knows_of_a_crash()
 }
 
@@ -60,7 +60,7 @@ pub fn review_sees_the_way(take round: Round, max_bytes: Size) -> Bool {
 
   if round.win is not some(:routine(_)) and round.remark is not some(:hint(_)) { return true }
 
-  round.apply(:ask, max_bytes)
+  round.apply(:review, max_bytes)
   round.remark is some(:reviewed(review)) and review.knows_a_way_on()
 }
 
