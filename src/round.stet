@@ -5,7 +5,7 @@ part proofs/round
 import ./act { Period, Plate }
 import ./fate { is_doomed }
 import ./leads { Leads }
-import ./performance { Performance, first_touch_is_taken, plan_leads_to_a_win }
+import ./performance { Performance, first_touch_is_taken, is_whole_game, plan_leads_to_a_win }
 import ./review { Review }
 import ./solver { Cause }
 import ./undecided { Limit }
@@ -37,9 +37,6 @@ pub type Round {
   pub readonly win: Win? = none,
   pub readonly remark: Remark? = none,
   pub readonly was_helped: Bool = false,
-  // The rest of the plan that the last hint came from. Keeping to one plan is what makes the hints
-  // close a routine, where a new plan on each beat might only stay alive.
-  hinted: List<Plate> = [],
   leads: Leads = Leads.new(),
 }
   claim if @win is some(:routine(touches)) { act.lasts_forever(@performance.periods, touches) }
@@ -51,8 +48,7 @@ pub type Round {
   claim if @remark is some(:no_way_on) { is_doomed(@performance.plates()) }
   claim if @remark is some(:wrong_call) { not is_doomed(fate.at_start(@performance.periods)) }
   claim if @remark is some(:reviewed(review)) { review.is_right(@performance) }
-  claim if @remark is some(:hint(plate)) { @hinted.first() == plate }
-  claim @hinted.is_empty() or @performance.is_won_by(@hinted)
+  claim if @remark is some(:hint(plate)) { @next_hint() == plate }
   claim @leads.are_wins(@performance.periods)
 
 pub fn Round.new(take periods: List<Period>) -> Round {
@@ -91,28 +87,33 @@ pub fn Round.note_stop(edit self) {
 // Notes that the player asked for the book's next puzzle, and has won them all.
 pub fn Round.note_finished_book(edit self) { @remark = :finished_book }
 
+// The hint that the player would get with no need to ask the solver.
+fn Round.next_hint(self) -> Plate? { @leads.next_touch(@performance.touches) }
+
 fn Round.touch(edit self, plate: Plate) {
   proved require @remark is none
   claim @performance.periods == old @performance.periods and is_hint_followed(old self, plate, self)
   claim @leads == old @leads
 
-  proof if not @hinted.is_empty() { fate.split_touches(@performance.plates(), @hinted, 0) }
   if @win is not none or @performance.has_crashed() { return }
 
   spec before = @performance
   @performance.touch(plate)
-  proof if @hinted.first() == plate { first_touch_is_taken(before, @hinted, @performance) }
-  if @hinted.first() == plate { _ = @hinted.remove(0) } else { @hinted.clear() }
+  proof if (old self).next_hint() == plate and @leads.followed is some(way) {
+    is_whole_game(before, way.value[before.touches.size..])
+    first_touch_is_taken(before, way.value[before.touches.size..], @performance)
+  }
+
   if @performance.closing_routine() is some(touches) { @win = :routine(touches) }
 }
 
 fn Round.go_back_to(edit self, beats: Size) {
   proved require @remark is none
-  claim @performance.periods == old @performance.periods and @leads == old @leads
+  claim @performance.periods == old @performance.periods and are_hints_kept(old self, self)
 
   @win = none
   @performance = @performance.after(beats)
-  @hinted.clear()
+  @leads.stop_following()
 }
 
 fn Round.hint(edit self, max_bytes: Size) {
@@ -124,25 +125,23 @@ fn Round.hint(edit self, max_bytes: Size) {
     if not fate.is_up(@performance.plates()) { fate.fallen_is_doomed(@performance.plates()) }
   }
 
-  if @win is not none or @performance.has_crashed() { return }
+  if @win is not none or @performance.has_crashed() or @performance.periods.is_empty() { return }
 
-  if @hinted.is_empty() {
+  played = @performance.touches
+  if @next_hint() is none {
     match solver.solve(@performance, max_bytes).verdict {
       :endless(plan) => {
         proof plan_leads_to_a_win(@performance, plan.opening, plan.routine)
-        @hinted = plan.opening + plan.routine
+        proof is_whole_game(@performance, plan.opening + plan.routine)
+        @leads.follow(Frozen.of(played + plan.opening + plan.routine))
       }
       :doomed(_) => @remark = :no_way_on
-      :undecided(limit) => {
-        @hinted = @leads.recall(@performance)
-        if @hinted.is_empty() { @remark = :undecided(limit) }
-      }
+      :undecided(_) if @leads.way_from(played) is some(way) => @leads.follow(way)
+      :undecided(limit) => @remark = :undecided(limit)
     }
   }
 
-  plate = @hinted.first() else return
-  @remark = :hint(plate)
-  @leads.note(@performance, @hinted)
+  if @remark is none { @remark = :hint(@leads.give_hint(played)) }
 }
 
 // The call is about the act, and not about the position that the player has got it into.
@@ -169,13 +168,15 @@ fn Round.review(edit self, max_bytes: Size) {
   @remark = :reviewed(review.of(@performance, max_bytes, @known_way_on()))
 }
 
-// Returns touches that win from here, if a win or a hint has shown any. A win needs no more.
+// Returns the touches that are still needed for a win, or none if no win or hint has shown a way.
 fn Round.known_way_on(self) -> List<Plate>? {
   claim if result is some(touches) { @performance.is_won_by(touches) }
-  claim if @win is some(:routine(_)) or not @hinted.is_empty() { result is not none }
+  claim if @win is some(:routine(_)) or @next_hint() is not none { result is not none }
 
   if @win is some(:routine(_)) { return [] }
 
-  touches = if @hinted.is_empty() { @leads.recall(@performance) } else { @hinted }
-  if touches.is_empty() { none } else { touches }
+  way = try @leads.way_from(@performance.touches)
+  rest = copy way.value[@performance.touches.size..]
+  proof is_whole_game(@performance, rest)
+  rest
 }

@@ -5,12 +5,12 @@ pub proof fn covered_is_not_doomed(leads: Leads, performance: Performance) {
   require leads.are_wins(performance.periods), leads.cover(performance.touches)
   claim not fate.is_doomed(performance.plates())
 
-  prove every lead in leads.all {
+  prove every lead in leads.kept {
     if performance.touches.size <= lead.hinted_after
-        and lead.game.value[..performance.touches.size] == performance.touches {
+        and lead.way.value[..performance.touches.size] == performance.touches {
       not fate.is_doomed(performance.plates())
     }
   } by {
-    fate.winning_game_is_not_doomed(performance.periods, lead.game.value, performance.touches.size)
+    fate.winning_game_is_not_doomed(performance.periods, lead.way.value, performance.touches.size)
   }
 }

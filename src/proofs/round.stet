@@ -70,9 +70,9 @@ fn follows_to_a_win(take round: Round, max_bytes: Size) -> Bool {
   proved require fate.is_up(round.performance.plates()) and round.performance.periods.size > 0
   claim result
 
-  hints = round.hinted.size
+  hints = hints_left(round)
   for followed in 0..hints {
-    invariant round.win is none and followed < hints and round.hinted.size == hints - followed
+    invariant round.win is none and followed < hints and hints_left(round) == hints - followed
     invariant not round.performance.has_crashed()
 
     round.apply(:hint, max_bytes)
@@ -85,16 +85,22 @@ fn follows_to_a_win(take round: Round, max_bytes: Size) -> Bool {
   false
 }
 
+// How many touches the way that the hints are following still has.
+fn hints_left(round: Round) -> Int {
+  if round.next_hint() is none { return 0 }
+  (round.leads.followed?.size else 0) - round.performance.touches.size
+}
+
 // A hint keeps to the plan that it has, and is only withheld for a reason.
 spec fn is_hint_given(before: Round, after: Round) -> Bool {
   after.performance == before.performance
     and after.win == before.win
-    and (before.hinted.is_empty() or after.hinted == before.hinted)
+    and (before.next_hint() is none or after.leads.followed == before.leads.followed)
     and (before.win is not none
       or not fate.is_up(before.performance.plates())
       or after.performance.periods.size == 0
       or after.remark is some(:hint(_))
-      or (before.hinted.is_empty() and after.remark is some(:no_way_on | :undecided(_))))
+      or (before.next_hint() is none and after.remark is some(:no_way_on | :undecided(_))))
     and (before.win is not none
       or not before.leads.cover(before.performance.touches)
       or after.remark is some(:hint(_)))
@@ -110,17 +116,17 @@ spec fn are_hints_kept(before: Round, after: Round) -> Bool {
 
 // The hinted touch drops nothing, and either wins or leaves the rest of the plan.
 spec fn is_hint_followed(before: Round, plate: Plate, after: Round) -> Bool {
-  if before.win is not none or before.hinted.first() != plate { return true }
+  if before.win is not none or before.next_hint() != plate { return true }
   fate.is_up(after.performance.plates())
     and (after.win is some(:routine(_))
-      or (after.win is none and after.hinted.size == before.hinted.size - 1 > 0))
+      or (after.win is none and hints_left(after) == hints_left(before) - 1 > 0))
 }
 
 // A review knows of any win or hint, and of any crash that a hint would see.
 spec fn is_review_given(before: Round, max_bytes: Size, after: Round) -> Bool {
   some(:reviewed(review)) = after.remark else return false
   (not solver.sees_doom(before.performance, max_bytes) or review.knows_of_a_crash())
-    and ((before.win is not some(:routine(_)) and before.hinted.is_empty())
+    and ((before.win is not some(:routine(_)) and before.next_hint() is none)
       or review.knows_a_way_on())
 }
 
