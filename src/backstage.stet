@@ -9,53 +9,60 @@ import ./round { Action }
 pub const changed = tasks.Notify.new()
 
 // Where the screen leaves a question, and picks up the game as it is after the answer.
-pub shared port Desk = Tray { ask, withdraw, take_answer, take_question, is_awaited, put_answer }
+pub shared port QuestionBox = Contents {
+  ask,
+  withdraw,
+  take_answer,
+  take_question,
+  is_awaited,
+  put_answer,
+}
+
+default QuestionBox = Contents {}
 
 pub type Question { game: Game, action: Action }
 
-pub type Tray {
+type Contents {
   question: Question? = none,
   is_wanted: Bool = false,  // The question that was last taken is still the one to answer.
   answer: Game? = none,
 }
 
-pub fn Tray.new() -> Tray { Tray {} }
-
-fn Tray.ask(edit self, take game: Game, action: Action) {
-  self = Tray { question: Question { game, action } }
+fn Contents.ask(edit self, take game: Game, action: Action) {
+  self = Contents { question: Question { game, action } }
   changed.wake_all()
 }
 
-fn Tray.withdraw(edit self) {
-  self = Tray {}
+fn Contents.withdraw(edit self) {
+  self = Contents {}
   changed.wake_all()
 }
 
-fn Tray.take_answer(edit self) -> Game? { @answer.take() }
+fn Contents.take_answer(edit self) -> Game? { @answer.take() }
 
-fn Tray.take_question(edit self) -> Question? {
+fn Contents.take_question(edit self) -> Question? {
   @is_wanted = @question is not none
   @question.take()
 }
 
-fn Tray.is_awaited(self) -> Bool { @is_wanted }
+fn Contents.is_awaited(self) -> Bool { @is_wanted }
 
-fn Tray.put_answer(edit self, take game: Game) {
+fn Contents.put_answer(edit self, take game: Game) {
   if not @is_wanted { return }
-  self = Tray { answer: game }
+  self = Contents { answer: game }
   changed.wake_all()
 }
 
 // Answers questions until its task is canceled. One search ends before the next begins, since each
 // may use all of the memory limit.
 pub fn answer_questions() {
-  while changed.wait_for_item(() => Desk.take_question()) is :ok(question) {
+  while changed.wait_for_item(() => QuestionBox.take_question()) is :ok(question) {
     answer = tasks.cancel_when(
       () => cores.compute(() => question.answered()),
-      () => { _ = changed.wait_until(() => not Desk.is_awaited()) },
+      () => { _ = changed.wait_until(() => not QuestionBox.is_awaited()) },
     )
 
-    if answer is some(game) { Desk.put_answer(game) }
+    if answer is some(game) { QuestionBox.put_answer(game) }
   }
 }
 

@@ -1,12 +1,9 @@
 import ./act { Period }
-import ./backstage { Desk }
 import ./helpers {
   forties, forties_lap, hungry_act, late_plan_act, out_of_memory, rounded_act, too_wide,
   undecided_act,
 }
 import ./typing { player_for }
-
-with Desk = backstage.Tray.new()
 
 const lost_by_four = "A crash is certain, and has been since beat 4 at the latest."
 const so_far_so_good = "You haven't gone wrong so far.\nThe act can last forever, by repeating"

@@ -14,22 +14,22 @@ pub type Visit = waiting(Order) | playing(App) | turned_away(Refusal)
 pub type Refusal = undecided | past_the_end(levels: Size)
 
 // Where the book's maker leaves what comes next for the screen.
-pub shared port Hatch = Shelf { deliver, collect }
+pub shared port BookBox = Contents { deliver, collect }
 
-pub type Shelf { next: Visit? = none }
+default BookBox = Contents {}
 
-pub fn Shelf.new() -> Shelf { Shelf {} }
+type Contents { next: Visit? = none }
 
-fn Shelf.deliver(edit self, take next: Visit) {
+fn Contents.deliver(edit self, take next: Visit) {
   @next = next
   backstage.changed.wake_all()
 }
 
-fn Shelf.collect(edit self) -> Visit? { @next.take() }
+fn Contents.collect(edit self) -> Visit? { @next.take() }
 
 // Gives up if its task is canceled.
 pub fn make_book(order: Order) {
-  if cores.compute(() => order.filled()) is some(next) { Hatch.deliver(next) }
+  if cores.compute(() => order.filled()) is some(next) { BookBox.deliver(next) }
 }
 
 pub fn Order.filled(self) -> Visit {
@@ -40,7 +40,7 @@ pub fn Order.filled(self) -> Visit {
 }
 
 pub fn show(edit visit: Visit) {
-  if Hatch.collect() is some(next) { visit = next }
+  if BookBox.collect() is some(next) { visit = next }
   match edit visit {
     :waiting(_) => show_wait()
     :playing(app) => view.show(edit app)

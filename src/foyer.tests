@@ -1,6 +1,4 @@
-import ./backstage { Desk, Tray }
-
-with Desk = Tray.new(), Hatch = Shelf.new()
+import ./backstage { QuestionBox }
 
 fn Visit.render(edit self, edit session: ui.Session) -> Text {
   session.render((edit provider) => with ui.View = edit provider { show(edit self) }).text()
@@ -15,5 +13,5 @@ test "keys that are typed before the book is ready are dropped" {
   make_book(order)
   expect visit.render(edit session).lines()[0]
     == " Book 4, puzzle 4 of 7   load 92.6%  beat 0  ★ 0  ☆ 0"
-  expect Desk.take_question() is none
+  expect QuestionBox.take_question() is none
 }

@@ -9,10 +9,10 @@ import tasks
 import terminal
 import extra/term_ui as ui
 import ./act { Period }
-import ./backstage { Desk, Tray }
+import ./backstage
 import ./bars { Bar }
 import ./book { Edition }
-import ./foyer { Hatch, Order, Refusal, Shelf, Visit }
+import ./foyer { Order, Refusal, Visit }
 import ./game { Game, Level, LevelNumber }
 import ./performance { Performance }
 import ./solver
@@ -115,15 +115,13 @@ fn visit_for(periods: [Period], choices: Play, max_bytes: Size) -> Visit {
 fn run_on_screen(edit visit: Visit) -> ui.Ending {
   awaited: Order? = if visit is :waiting(order) { order } else { none }
   (ending, received) = terminal.full_screen(time_to_stop, screen => with ScreenIo = screen.io() {
-    with Desk = Tray.new(), Hatch = Shelf.new() {
-      tasks.cancel_when(
-        () => run_view(edit visit),
-        () => {
-          if awaited is some(order) { foyer.make_book(order) }
-          backstage.answer_questions()
-        },
-      )
-    }
+    tasks.cancel_when(
+      () => run_view(edit visit),
+      () => {
+        if awaited is some(order) { foyer.make_book(order) }
+        backstage.answer_questions()
+      },
+    )
   })
 
   if received is some(signal) { Signals.exit_with_signal(signal) }

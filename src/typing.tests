@@ -1,7 +1,7 @@
 // Types keys into a game and reads its screen, for the tests of the view and the commentary.
 import extra/term_ui as ui
 import ./act { Period }
-import ./backstage { Desk }
+import ./backstage { QuestionBox }
 import ./game { Game, Level }
 import ./view { App }
 
@@ -24,8 +24,8 @@ pub fn Player.render(edit self, keys: Str, size: (Int, Int) = (80, 24)) -> Text 
 // The same, once the solver has answered every question.
 pub fn Player.settle(edit self, keys: Str, size: (Int, Int) = (80, 24)) -> Text {
   var text = @render(keys, size)
-  while Desk.take_question() is some(question) {
-    Desk.put_answer(question.answered())
+  while QuestionBox.take_question() is some(question) {
+    QuestionBox.put_answer(question.answered())
     text = @render("", size)
   }
 

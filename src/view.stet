@@ -1,7 +1,7 @@
 // What the screen shows, and what each key does.
 import extra/term_ui as ui
 import extra/tui { Run, Style }
-import ./backstage { Desk }
+import ./backstage { QuestionBox }
 import ./commentary
 import ./game { Game, Star }
 import ./round { Action }
@@ -34,7 +34,7 @@ pub fn App.new(take game: Game) -> App { App { game } }
 // This runs again after every key or timer, so the state only changes inside a handler, or for an
 // answer, which can only be taken once.
 pub fn show(edit app: App) {
-  if Desk.take_answer() is some(answered) { app.resume(answered) }
+  if QuestionBox.take_answer() is some(answered) { app.resume(answered) }
   ui.with_size((columns, rows) => draw(app, columns, rows))
   if ui.every("spin", frame_time) { app.tick += 1 }
   ui.on_event(event => {
@@ -78,7 +78,7 @@ fn App.type_letter(edit self, typed: Char) {
 }
 
 fn App.ask(edit self, action: Action) {
-  Desk.ask(@game, action)
+  QuestionBox.ask(@game, action)
   @is_thinking = true
 }
 
@@ -89,7 +89,7 @@ fn App.resume(edit self, take answered: Game) {
 }
 
 fn App.stop(edit self) {
-  Desk.withdraw()
+  QuestionBox.withdraw()
   @is_thinking = false
   @waiting.clear()
   @game.note_stop()

@@ -3,8 +3,6 @@ import ./book { Edition }
 import ./helpers { keys_from }
 import ./typing { Player, below_heading, player_for }
 
-with Desk = backstage.Tray.new()
-
 fn screen_after(periods: [Period], keys: Str, size: (Int, Int) = (80, 24)) -> Text {
   var player = player_for(periods)
   player.settle(keys, size)
@@ -47,9 +45,9 @@ test "a stopped question and the keys behind it leave no trace" (
   var stopper = copy patient
   question = each("?", "x", "s")
   expect stopper.render(question + keys_from(dropped)).contains("Thinking")
-  begun = Desk.take_question() else panic("one was asked")
+  begun = QuestionBox.take_question() else panic("one was asked")
   _ = stopper.render("\x1b")
-  Desk.put_answer(begun.answered())  // The search may end before it notices.
+  QuestionBox.put_answer(begun.answered())  // The search may end before it notices.
 
   stopped = stopper.settle("")
   expect stopped.lines().has("Stopped.") and stopped.lines()[0] == heading
