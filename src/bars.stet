@@ -5,8 +5,11 @@ import ./act { Period, Plate, lasts_forever, never_drops }
 import ./fate
 import ./shortening
 
+pub const min_bar = 2
+pub const max_bar = 16
+
 // How many beats a bar has.
-pub type Bar = Int where 2 <= it <= 16
+pub type Bar = Int where min_bar <= it <= max_bar
 
 // The first `beats` beats of the routine, as it's played over and over.
 spec fn carried_on(routine: [Plate], beats: Int) -> List<Plate> {

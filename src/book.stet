@@ -9,6 +9,9 @@ pub const min_plates = 3
 pub const max_plates = ledger.max_plates
 pub const max_period = 20
 
+// A condition's message can't name a constant, so options.tests checks this one against the limits.
+pub type BookNumber = Int where min_plates <= it <= max_plates, "has to be from 3 to 8"
+
 // Every period divides this many beats, so loads that are counted in them are exact.
 const full_load = 232_792_560
 

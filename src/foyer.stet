@@ -4,10 +4,14 @@ import cores
 import extra/term_ui as ui
 import ./backstage
 import ./book { Edition }
-import ./game { Game, LevelNumber }
+import ./game { Game, Level, LevelNumber }
 import ./view { App }
 
-pub data Order { edition: Edition, level: LevelNumber, max_bytes: Size }
+// What's to be played.
+pub type Bill = levels(List<Level>) | book(Edition)
+
+// With no `level`, the game starts at the first.
+pub data Order { bill: Bill, level: LevelNumber?, max_bytes: Size }
 
 pub type Visit = waiting(Order) | playing(App) | turned_away(Refusal)
 
@@ -32,11 +36,20 @@ pub fn make_book(order: Order) {
   if cores.compute(() => order.filled()) is some(next) { BookBox.deliver(next) }
 }
 
+// Sets up the game. For a book, that means making all of it, which can take seconds.
 pub fn Order.filled(self) -> Visit {
-  puzzles = book.make(@edition, @max_bytes) else return :turned_away(:undecided)
-  if @level > puzzles.size { return :turned_away(:past_the_end(puzzles.size)) }
+  levels = match @bill {
+    :levels(given) => given
+    :book(edition) => {
+      puzzles = book.make(edition, @max_bytes) else return :turned_away(:undecided)
+      game.book_levels(puzzles)
+    }
+  }
 
-  :playing(App.new(Game.of_book(puzzles, @level - 1, @max_bytes)))
+  level = @level else 1
+  if level > levels.size { return :turned_away(:past_the_end(levels.size)) }
+
+  :playing(App.new(Game.new(levels, level - 1, @max_bytes, is_book: @bill is :book(_))))
 }
 
 pub fn show(edit visit: Visit) {

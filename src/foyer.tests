@@ -5,7 +5,7 @@ fn Visit.render(edit self, edit session: ui.Session) -> Text {
 }
 
 test "keys that are typed before the book is ready are dropped" {
-  order = Order { edition: Edition { plates: 4, longest: 20 }, level: 4, max_bytes: 1 << 20 }
+  order = Order { bill: :book(Edition { plates: 4, longest: 20 }), level: 4, max_bytes: 1 << 20 }
   var visit = Visit.waiting(order), session = ui.Session.new((80, 24))
   session.send_keys("ab?x\x1b[C\x1b[B\r")
   expect visit.render(edit session).trim() == "Making the book…"

@@ -31,7 +31,7 @@ pub type Star = not_won | helped | unaided
 // their levels and rounds.
 pub type Game {
   pub readonly levels: Frozen<List<Level>>,
-  pub readonly is_book: Bool = false,
+  pub readonly is_book: Bool,
   pub readonly stars: List<Star>,
   pub readonly at: Size,
   // Each level keeps its own, so leaving one doesn't wipe out its help.
@@ -39,26 +39,30 @@ pub type Game {
   max_bytes: Size,
 }
 
-pub fn Game.new(take choices: List<Level>, at: Size, max_bytes: Size) -> Game {
+pub fn Game.new(
+  take choices: List<Level>,
+  at: Size,
+  max_bytes: Size,
+  is_book: Bool = false,
+) -> Game {
   require at < choices.size
 
   Game {
     stars: List.filled(choices.size, Star.not_won),
     rounds: choices.map(level => Frozen.of(Round.new(level.periods))),
     levels: Frozen.of(choices),
+    is_book,
     at,
     max_bytes,
   }
 }
 
 // The game doesn't keep the answers, so it can't give one away.
-pub fn Game.of_book(puzzles: [Puzzle], at: Size, max_bytes: Size) -> Game {
-  choices = List.filled_by(puzzles.size, place => {
+pub fn book_levels(puzzles: [Puzzle]) -> List<Level> {
+  List.filled_by(puzzles.size, place => {
     periods = puzzles[place].periods
     Level { title: "Book {periods.size}, puzzle {place + 1} of {puzzles.size}", periods }
   })
-
-  Game { ..Game.new(choices, at, max_bytes), is_book: true }
 }
 
 pub fn Game.round(self) -> read Round { @rounds[@at].value }

@@ -125,7 +125,7 @@ const left = "\x1b[D"
 
 fn player_for_book(plates: Size, longest: Period) -> Player {
   puzzles = book.make(Edition { plates, longest }, 1 << 24) else panic("there's enough memory")
-  Player.new(Game.of_book(puzzles, 0, 1 << 24))
+  Player.new(Game.new(game.book_levels(puzzles), 0, 1 << 24, is_book: true))
 }
 
 test "the arrows move through a book by one and by ten, and wrap around" {
@@ -172,7 +172,8 @@ test "a book lists its keys in one row, even if it has one puzzle" {
 
 test "a book as long as the longest fits on a short screen" {
   puzzle = book.Puzzle { periods: List.filled(8, 8), is_doomed: false }
-  var player = Player.new(Game.of_book(List.filled(2489, puzzle), 2488, 1 << 24))
+  levels = game.book_levels(List.filled(2489, puzzle))
+  var player = Player.new(Game.new(levels, 2488, 1 << 24, is_book: true))
   expect player.settle("abcdefghs").lines()[0]
     == " Book 8, puzzle 2489 of 2489   load 100.0%  beat 8  ★ 1  ☆ 0"
   check_against_tall_screen(edit player, 80, each(12..=24))
