@@ -161,12 +161,6 @@ pub proof fn compare(a: u64, b: u64, top_bits: u64, difference: u64, shift: Int,
   compare_by_top_bit(field_of(a, shift, width), field_of(b, shift, width), width)
 }
 
-pub proof fn top_bit(shift: Int, width: Int) {
-  require is_field(shift, width)
-  claim ones(width - 1) + 1 <= ones(width) by bits
-  claim (ones(width - 1) + 1) <<% shift == u64(1) << (shift + width - 1) by bits
-}
-
 pub proof fn extend_run(from: Int, shift: Int, width: Int) {
   require is_field(shift, width), 0 <= from <= shift
   claim ones(width) <<% shift == ones(shift + width) & ~ones(shift) by bits
@@ -209,24 +203,10 @@ pub proof fn highest_bit(bits: u32) {
   } by bits
 }
 
-pub proof fn clear_bit(bits: u32, cleared: Int) {
-  require 0 <= cleared < 32
-  claim every k in 0..32 {
-    has_bit32(bits & ~(u32(1) << cleared), k) == (k != cleared and has_bit32(bits, k))
-  } by bits
-}
-
 pub proof fn write_bit(bits: u32, at: Int, bit: Int) {
   require 0 <= at < 32, 0 <= bit <= 1
   claim every k in 0..32 {
     has_bit32(bits | (u32(bit) << at), k) == (has_bit32(bits, k) or (k == at and bit == 1))
-  } by bits
-}
-
-pub proof fn flip_bit(bits: u32, at: Int) {
-  require 0 <= at < 32
-  claim every k in 0..32 {
-    has_bit32(bits ^ (u32(1) << at), k) == (has_bit32(bits, k) != (k == at))
   } by bits
 }
 
@@ -237,8 +217,4 @@ pub proof fn lowest_bit(bits: u32) {
   } by bits
 
   claim has_bit32(bits, 0) == (bits.trailing_zeros() == 0) by bits
-}
-
-pub proof fn common_bits(a: u32, b: u32) {
-  claim every k in 0..32 { has_bit32(a & b, k) == (has_bit32(a, k) and has_bit32(b, k)) } by bits
 }

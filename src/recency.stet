@@ -77,8 +77,3 @@ pub inline fn Recency.after_touch(self, touched: Rank) -> Recency {
 pub inline fn Recency.latest(self, plates: Rank) -> u64 { (@groups & below(plates)) + 1 }
 
 inline fn below(rank: Rank) -> u64 { (u64(1) << (4 * rank)) - 1 }
-
-pub proof fn touch_keeps_groups(order: Recency, touched: Rank, group: Int, plates: Int) {
-  require touched < plates, order.has(group, plates)
-  claim order.after_touch(touched).has(group, plates)
-}

@@ -6,11 +6,6 @@ pub proof fn needs_its_share(plate: Spin, beats: Int) {
   claim touches_needed(plate, beats) >= beats / plate.period
 }
 
-pub proof fn less_time_needs_more(hard: Spin, easy: Spin, beats: Int) {
-  require hard.period == easy.period, hard.time_left <= easy.time_left
-  claim touches_needed(hard, beats) >= touches_needed(easy, beats)
-}
-
 // A beat leaves a plate's need as it was, or lowers it by one at most if the plate is touched.
 pub proof fn need_after_beat(plate: Spin, next: Spin, beats: Int) {
   require next.period == plate.period, plate.time_left >= 1
@@ -21,20 +16,6 @@ pub proof fn need_after_beat(plate: Spin, next: Spin, beats: Int) {
   claim if next.time_left == plate.period {
     touches_needed(next, beats - 1) >= touches_needed(plate, beats) - 1
   }
-}
-
-pub proof fn demand_of_one_more(plates: [Spin], count: Int, beats: Int) {
-  require 0 <= count < plates.size
-  claim demand(plates[..count + 1], beats)
-    == demand(plates[..count], beats) + touches_needed(plates[count], beats)
-}
-
-pub proof fn demand_of_fewer(plates: [Spin], count: Int, beats: Int) {
-  require 0 <= count <= plates.size
-  decreases plates.size - count
-  claim demand(plates[..count], beats) <= demand(plates, beats)
-
-  if count < plates.size { demand_of_fewer(plates, count + 1, beats) }
 }
 
 proof fn demand_after_touch(plates: [Spin], touched: Int, count: Int, beats: Int) {
@@ -87,9 +68,4 @@ pub proof fn wasted_beat_is_doomed(plates: [Spin], touched: Int, beats: Int) {
   claim is_doomed(after_touch(plates, touched))
 
   overbooked_is_doomed(after_touch(plates, touched), beats - 1)
-}
-
-pub proof fn demand_of_two(plates: [Spin], a: Int, b: Int, beats: Int) {
-  require 0 <= a < b < plates.size
-  claim demand(plates, beats) >= touches_needed(plates[a], beats) + touches_needed(plates[b], beats)
 }

@@ -16,11 +16,6 @@ proof fn lasts_for_fewer(plates: [Spin], beats: Int, fewer: Int) {
   }
 }
 
-pub proof fn crash_is_doom(plates: [Spin], beats: Int) {
-  require plates.size > 0, not can_last(plates, beats)
-  claim is_doomed(plates)
-}
-
 pub proof fn fallen_is_doomed(plates: [Spin]) {
   require not is_up(plates)
   claim is_doomed(plates)
@@ -73,11 +68,6 @@ pub proof fn every_touch_is_doomed(plates: [Spin]) {
   } by {
     prove not can_last(plates, max(beats.count, 0) + 1)
   }
-}
-
-pub proof fn doom_stays(plates: [Spin], touched: Int) {
-  require is_doomed(plates), is_up(plates), 0 <= touched < plates.size
-  claim is_doomed(after_touch(plates, touched))
 }
 
 // No plate has more time left than its period.

@@ -9,11 +9,6 @@ pub proof fn culprits_doom_all(plates: [Spin], culprits: [Plate]) {
   harder_is_doomed(only(plates, culprits), plates, culprits.map(plate => Int(plate)))
 }
 
-pub proof fn reordered_choice(chosen: [Plate], reordered: [Plate], count: Int) {
-  require is_choice(chosen, count), is_permutation(reordered, chosen)
-  claim is_choice(reordered, count)
-}
-
 pub proof fn culprits_in_any_order(plates: [Spin], culprits: [Plate], reordered: [Plate]) {
   require are_doomed_alone(plates, culprits),
     is_within_periods(plates),

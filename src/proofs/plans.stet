@@ -9,13 +9,6 @@ pub proof fn stays_within_periods(plates: [Spin], touches: [Plate]) {
   if touches.size > 0 { stays_within_periods(plates, touches[..touches.size - 1]) }
 }
 
-pub proof fn one_more_touch(plates: [Spin], touches: [Plate], touched: Plate) {
-  spec next = after_touch(after_touches(plates, touches), touched)
-  claim after_touches(plates, touches + [touched]) == next
-  claim stays_up(plates, touches + [touched])
-    == (stays_up(plates, touches) and touched < plates.size and is_up(next))
-}
-
 pub proof fn join_touches(plates: [Spin], first: [Plate], second: [Plate]) {
   decreases second.size
 
@@ -203,11 +196,6 @@ pub proof fn routine_is_plan(periods: [Period], routine: [Plate]) {
   if routine.size > 0 { replay_stays_up(at_start(periods), routine, routine) }
 }
 
-pub proof fn plan_has_routine(plates: [Spin], opening: [Plate], routine: [Plate]) {
-  require is_plan(plates, opening, routine)
-  claim (routine.size > 0) == (plates.size > 0)
-}
-
 // Plate i of `hard` is the one at `places[i]` in `easy`, which has no others and is no more
 // demanding.
 pub spec fn stands_in(hard: [Spin], easy: [Spin], places: [Plate]) -> Bool {
@@ -225,11 +213,6 @@ pub spec fn is_whole_row(places: [Plate], count: Int) -> Bool {
 
 pub spec fn is_among(places: [Plate], plate: Int) -> Bool {
   any i in 0..places.size { places[i] == plate }
-}
-
-pub proof fn reordered_row(row: [Plate], reordered: [Plate]) {
-  require every i in 0..row.size { row[i] == i }, is_permutation(reordered, row)
-  claim is_whole_row(reordered, row.size)
 }
 
 pub spec fn is_renamed(renamed: [Plate], touches: [Plate], places: [Plate]) -> Bool {

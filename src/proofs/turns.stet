@@ -100,16 +100,6 @@ pub spec fn touch_fails(bound: [Spin], touched: Int) -> Bool {
   }
 }
 
-pub proof fn dead_is_doomed(bound: [Spin], plates: [Spin]) {
-  require is_dead(bound), is_position(plates), is_within(plates, bound)
-  claim is_doomed(plates)
-}
-
-pub proof fn fallen_is_dead(bound: [Spin]) {
-  require not is_up(bound)
-  claim is_dead(bound)
-}
-
 pub proof fn less_time_is_doomed(easy: [Spin], hard: [Spin]) {
   require is_within(hard, easy), is_within_periods(hard), is_doomed(easy)
   claim is_doomed(hard)
@@ -144,11 +134,6 @@ pub proof fn wasted_beat_fails(bound: [Spin], touched: Int, beats: Int) {
   } by {
     less_time_is_doomed(after_touch(bound, touched), after_touch(position.plates, touched))
   }
-}
-
-pub proof fn narrower_fails(bound: [Spin], narrower: [Spin], touched: Int) {
-  require touch_fails(bound, touched), is_within(narrower, bound)
-  claim touch_fails(narrower, touched)
 }
 
 // Where the plate at each place came from, in a turn.
