@@ -2,7 +2,7 @@
 //
 // Looking through all of them would be slow, so each is kept on one shelf, and only found there.
 // Missing one costs time, and can't change a verdict.
-import ./bit_field
+import ./proofs/bit_field
 import ./fate
 import ./layout { Bound, Layout, State }
 import ./pile { Pile }

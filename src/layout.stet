@@ -6,7 +6,7 @@
 part proofs/layout
 
 import ./act { Period }
-import ./bit_field { field_of, is_field, ones, top_run }
+import ./proofs/bit_field { field_of, is_field, ones, top_run }
 import ./fate { Spin }
 
 // The top bit is left free, to show when the highest field borrows in a subtraction.

@@ -2,7 +2,7 @@
 // is certain. If they need exactly n, no beat can be spared for a plate that could wait longer.
 part proofs/lookahead
 
-import ./bit_field
+import ./proofs/bit_field
 import ./fate { Spin, demand, touches_needed }
 import ./layout { Bound, Field, Layout, State }
 

@@ -1,6 +1,6 @@
 // The game's rules for one act. The player wins by playing a lap of an endless routine, or by
 // rightly calling the act doomed.
-part proofs/round
+part promises, proofs/round
 
 import ./act { Period, Plate }
 import ./fate { is_doomed }

@@ -8,7 +8,7 @@
 part proofs/search, proofs/unroll
 
 import ./act { Plate }
-import ./bit_field
+import ./proofs/bit_field
 import ./dead_ends { DeadEnds }
 import ./fate { Spin }
 import ./layout { Bound, Group, GroupId, Layout, State, Timer }

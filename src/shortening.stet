@@ -3,7 +3,6 @@
 part proofs/shortening
 
 import ./act { Period, Plate }
-import ./bit_field
 import ./fate
 
 // Only starts and lengths below this are tried.
