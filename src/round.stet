@@ -95,12 +95,16 @@ fn Round.touch(edit self, plate: Plate) {
   claim @performance.periods == old @performance.periods and is_hint_followed(old self, plate, self)
   claim @leads == old @leads
 
+  proof if @next_hint() == plate and @leads.followed is some(way) {
+    is_whole_game(@performance, way.value[@performance.touches.size..])
+    fate.split_touches(@performance.plates(), way.value[@performance.touches.size..], 0)
+  }
+
   if @win is not none or @performance.has_crashed() { return }
 
   spec before = @performance
   @performance.touch(plate)
   proof if (old self).next_hint() == plate and @leads.followed is some(way) {
-    is_whole_game(before, way.value[before.touches.size..])
     first_touch_is_taken(before, way.value[before.touches.size..], @performance)
   }
 
