@@ -4,6 +4,13 @@ part proofs/fate, proofs/demand, proofs/turns, proofs/fewer, proofs/plans
 
 import ./act { Period, Plate }
 
+// No list that a program can hold is longer. A proof's own lists can be, so some lemmas ask for
+// this.
+pub const max_list_size = 1 << 48
+
+// Proofs join two of those, such as the touches so far and the rest of a win.
+const max_joined_size = 2 * max_list_size
+
 // A spinning plate. It needs its next touch within `time_left` beats, and has fallen at 0.
 pub spec data Spin { period: Int, time_left: Int }
 
@@ -130,7 +137,7 @@ pub spec fn is_crowded(plates: [Spin], beats: Int) -> Bool {
 
 // An act that's doomed from its start has no routine.
 pub proof fn doomed_has_no_routine(periods: [Period], routine: [Plate]) {
-  require routine.size <= 1 << 48  // as every list that a program can hold is
+  require routine.size <= max_list_size
   claim if is_doomed(at_start(periods)) { not act.lasts_forever(periods, routine) }
 
   if act.lasts_forever(periods, routine) {

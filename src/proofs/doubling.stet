@@ -47,7 +47,7 @@ proof fn two_laps_serve(lap: [Plate], doubled: [Plate], timers: [Timer], plate: 
 }
 
 proof fn served_is_plan(lap: [Plate], timers: [Timer], plates: [Plate]) {
-  require 0 < lap.size <= 1 << 48, fate.are_in_range(lap, timers.size)
+  require 0 < lap.size <= fate.max_list_size, fate.are_in_range(lap, timers.size)
   require fate.is_whole_row(plates, timers.size)
   require every i in 0..plates.size { serves(lap, timers, plates[i]) }
   claim fate.is_plan(spins(timers), [], lap)

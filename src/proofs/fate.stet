@@ -135,7 +135,7 @@ proof fn routine_lasts(
   beats: Int,
 ) {
   require has_periods(plates, periods), act.lasts_forever(periods, routine), plates.size > 0
-  require 0 <= start < routine.size <= 1 << 49,
+  require 0 <= start < routine.size <= max_joined_size,
     is_in_time(plates, routine, start),
     is_within_periods(plates)
   decreases beats
@@ -158,7 +158,7 @@ proof fn routine_lasts(
 
 pub proof fn routine_is_not_doomed(periods: [Period], plates: [Spin], routine: [Plate]) {
   require has_periods(plates, periods), act.lasts_forever(periods, routine)
-  require is_in_time(plates, routine, 0), is_within_periods(plates), routine.size <= 1 << 49
+  require is_in_time(plates, routine, 0), is_within_periods(plates), routine.size <= max_joined_size
   claim not is_doomed(plates)
 
   if plates.size > 0 {

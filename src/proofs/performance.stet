@@ -75,7 +75,7 @@ pub proof fn first_touch_is_taken(before: Performance, touches: [Plate], after: 
 }
 
 pub proof fn win_is_not_doomed(performance: Performance, touches: [Plate]) {
-  require performance.is_won_by(touches), touches.size <= 1 << 48
+  require performance.is_won_by(touches), touches.size <= fate.max_list_size
   claim not fate.is_doomed(performance.plates()) and not fate.is_doomed_act(performance.periods)
 
   is_whole_game(performance, touches)

@@ -83,7 +83,7 @@ pub proof fn replay_stays_up(plates: [Spin], routine: [Plate], touches: [Plate])
   require is_in_time(plates, routine, 0),
     keeps_all(plates, routine),
     are_in_range(routine, plates.size)
-  require is_replay(touches, routine, 0), touches.size <= 1 << 50
+  require is_replay(touches, routine, 0), touches.size <= max_joined_size
   decreases touches.size
   claim stays_up(plates, touches)
     and is_in_time(after_touches(plates, touches), routine, touches.size)
@@ -152,7 +152,7 @@ pub proof fn plan_is_not_doomed(
   beats: Int,
 ) {
   require has_periods(plates, periods), is_within_periods(plates), is_plan(plates, opening, routine)
-  require 0 < routine.size <= 1 << 49, 0 <= beats <= opening.size + routine.size
+  require 0 < routine.size <= max_joined_size, 0 <= beats <= opening.size + routine.size
   claim not is_doomed(after_touches(plates, (opening + routine)[..beats]))
 
   touches = opening + routine
@@ -175,7 +175,7 @@ pub proof fn plan_is_not_doomed(
 }
 
 pub proof fn winning_game_is_not_doomed(periods: [Period], touches: [Plate], beats: Int) {
-  require is_winning_game(periods, touches), 0 <= beats <= touches.size <= 1 << 49
+  require is_winning_game(periods, touches), 0 <= beats <= touches.size <= max_joined_size
   claim not is_doomed(after_touches(at_start(periods), touches[..beats]))
 
   prove every start in 0..touches.size {
@@ -190,7 +190,7 @@ pub proof fn winning_game_is_not_doomed(periods: [Period], touches: [Plate], bea
 pub proof fn routine_is_plan(periods: [Period], routine: [Plate]) {
   require act.lasts_forever(periods, routine),
     are_in_range(routine, periods.size),
-    routine.size <= 1 << 48
+    routine.size <= max_list_size
   claim is_plan(at_start(periods), [], routine)
 
   if routine.size > 0 { replay_stays_up(at_start(periods), routine, routine) }
@@ -305,7 +305,7 @@ pub proof fn stretch_is_plan(
   require is_plan(plates, opening, routine),
     is_replay(stretch, routine, start),
     keeps_all(plates, stretch)
-  require start < routine.size <= 1 << 48, stretch.size <= 1 << 48
+  require start < routine.size <= max_list_size, stretch.size <= max_list_size
   claim is_plan(plates, opening + routine[..start], stretch)
 
   lap = after_touches(plates, opening)
@@ -327,7 +327,7 @@ pub proof fn lap_has_touch(routine: [Plate], beat: Int, start: Int, beats: Int) 
 
 // Touching each plate once a lap will do, if each can wait for its turn and then for a lap.
 pub proof fn row_is_plan(plates: [Spin], row: [Plate]) {
-  require is_whole_row(row, plates.size), row.size <= 1 << 48
+  require is_whole_row(row, plates.size), row.size <= max_list_size
   require every beat in 0..row.size {
     plates[row[beat]].period >= row.size and plates[row[beat]].time_left > beat
   }

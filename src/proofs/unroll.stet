@@ -138,7 +138,7 @@ proof fn turn_is_played(
 
   spec group = packing.groups[touched]
   spec plate = group.first + turns[touched] % group.size
-  claim 0 <= plate < packing.fields.size <= 1 << 48
+  claim 0 <= plate < packing.fields.size <= fate.max_list_size
     and is_played(
       packing,
       before,
