@@ -129,6 +129,7 @@ fn Round.hint(edit self, max_bytes: Size) {
     if not fate.is_up(@performance.plates()) { fate.fallen_is_doomed(@performance.plates()) }
   }
 
+  // An act with no plates is endless, but has no touch to suggest.
   if @win is not none or @performance.has_crashed() or @performance.periods.is_empty() { return }
 
   played = @performance.touches
