@@ -40,9 +40,7 @@ pub fn beats_needed(periods: [Period], routine: [Plate], bar: Bar) -> Size {
   first_touch = first_touches(routine, periods.size)
 
   // An endless routine touches every plate.
-  prove every i in 0..periods.size { first_touch[i] < routine.size } by {
-    prove act.is_touched(routine, i, 0, periods[i])
-  }
+  prove every i in 0..periods.size { first_touch[i] < routine.size }
 
   var last_touch = List.filled(periods.size, -1)
   var end: Size = routine.size.round_up(bar), beat = 0

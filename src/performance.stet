@@ -142,8 +142,9 @@ pub fn Performance.winning_routine(self, touches: [Plate]) -> List<Plate> {
 
   var ahead = copy self, played = 0
   loop {
-    // The touches that are left still win, so they can't run out first.
     invariant 0 <= played <= touches.size and ahead.periods == @periods
+
+    // The touches that are left still win, so they can't run out first.
     invariant ahead.is_won_by(touches[played..])
 
     if ahead.closing_routine() is some(routine) {
